@@ -1,0 +1,21 @@
+import cli
+import io
+import ./blueprint
+import ./svg
+
+// Draws a plotter blueprint of a snowman's walk to work, as SVG.
+data Options {
+  out: cli.File?,  // save the drawing here instead of printing it
+}
+
+Options is cli.Cli { out as "-o --out" }
+
+fn main() -> u8 {
+  options = cli.read<Options>("snowman") catch e { return cli.report(e) }
+  drawing = svg.document(blueprint.draw())
+  io.save_or_print(options.out?.path(), add => add(drawing)) catch e {
+    return io.report(1, "snowman: {e}")
+  }
+
+  0
+}

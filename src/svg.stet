@@ -1,0 +1,45 @@
+// Writes layers of pen strokes as an SVG file. A layer holds nothing but strokes, so there's no way
+// to ask for a fill, a font or anything else that a plotter can't draw.
+import markup
+import ./geometry { Point, Rect, Stroke, xy }
+
+// An A2 sheet, on its side.
+pub const paper = Rect { left: 0, top: 0, right: 594, bottom: 420 }
+
+pub table Pen | width: F64 {
+  fine        | 0.18
+  medium      | 0.3
+  bold        | 0.5
+}
+
+pub data Layer { name: Text, pen: Pen, strokes: List<Stroke> }
+
+// Three places keep the rounding of a long spiral's points from adding up to a length that shows.
+fn path_data(stroke: [Point]) -> Text {
+  "M" + stroke.map(point => "{point.x.round_to(3)} {point.y.round_to(3)}").join("L")
+}
+
+fn group(layer: Layer) -> Html {
+  var paths = List<Html>()
+  for stroke in layer.strokes { paths.push("<path d=\"{path_data(stroke)}\"/>\n") }
+  "<g id=\"{layer.name}\" stroke-width=\"{layer.pen.width}\">\n{paths}</g>\n"
+}
+
+pub fn document(layers: [Layer]) -> Text {
+  groups = layers.map(group)
+  page: Html = """
+    <svg xmlns="http://www.w3.org/2000/svg" width="{paper.right}mm" height="{paper.bottom}mm"
+     viewBox="0 0 {paper.right} {paper.bottom}" style="background-color:#123f82"
+     fill="none" stroke="#fff" stroke-linecap="round" stroke-linejoin="round">
+    {groups}</svg>
+
+    """
+  page.text()
+}
+
+test "a layer becomes a group of paths" {
+  text = document([Layer { name: "kerb", pen: :bold, strokes: [[xy(1, 2), xy(3.14159, 4)]] }])
+  expect text.ends_with(
+    "<g id=\"kerb\" stroke-width=\"0.5\">\n<path d=\"M1 2L3.142 4\"/>\n</g>\n</svg>\n"
+  )
+}
