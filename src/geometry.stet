@@ -39,6 +39,37 @@ pub fn ellipse(center: Point, radius_x: F64, radius_y: F64) -> List<Point> {
 
 pub fn circle(center: Point, radius: F64) -> Stroke { closed(ellipse(center, radius, radius)) }
 
+// Returns points that are evenly spread along the stroke, from one end to the other.
+pub fn resample(stroke: [Point], steps: Int) -> Stroke {
+  require stroke.size >= 2, steps >= 1
+
+  step = length(stroke) / F64(steps)
+  var samples: Stroke = [stroke[0]], passed = 0.0
+  for i in 1..stroke.size {
+    size = distance(stroke[i - 1], stroke[i])
+    while samples.size < steps and F64(samples.size) * step < passed + size {
+      samples.push(stroke[i - 1].mix(stroke[i], (F64(samples.size) * step - passed) / size))
+    }
+
+    passed += size
+  }
+
+  samples + [stroke[stroke.size - 1]]
+}
+
+// Returns how many steps of at most `step` it takes to go this far, which is at least one.
+pub fn steps_in(size: F64, step: F64) -> Int {
+  1 + ((size / step).to_int() else panic("lengths on the sheet are finite"))
+}
+
+// Breaks strokes into dashes that are about as long as their gaps, with a dash at each end.
+pub fn dashed(strokes: [Stroke], dash: F64) -> List<Stroke> {
+  strokes.flat_map(stroke => {
+    ends = resample(stroke, 2 * steps_in(length(stroke), 2 * dash) - 1)
+    ends.chunks(2).map(pair => copy pair)
+  })
+}
+
 pub data Rect { left: F64, top: F64, right: F64, bottom: F64 }
 
 pub fn Rect.around(points: [Point]) -> Rect {
@@ -76,3 +107,5 @@ pub fn Rect.touches(self, other: Rect) -> Bool {
 expect length(closed([xy(0, 0), xy(3, 0), xy(3, 4)])) == 12
 expect length(circle(xy(5, 5), 10)).is_near(10 * tau, 0.2)
 expect Rect.around([xy(4, 1), xy(2, 3)]) == Rect { left: 2, top: 1, right: 4, bottom: 3 }
+expect resample([xy(0, 0), xy(3, 0), xy(3, 3)], 3) == [xy(0, 0), xy(2, 0), xy(3, 1), xy(3, 3)]
+expect dashed([line(xy(0, 0), xy(6, 0))], 2) == [line(xy(0, 0), xy(2, 0)), line(xy(4, 0), xy(6, 0))]

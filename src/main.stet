@@ -5,14 +5,16 @@ import ./svg
 
 // Draws a plotter blueprint of a snowman's walk to work, as SVG.
 data Options {
+  seed: Int?,      // which walk to draw; without it, a new one each time
   out: cli.File?,  // save the drawing here instead of printing it
 }
 
-Options is cli.Cli { out as "-o --out" }
+Options is cli.Cli { seed as "-s --seed", out as "-o --out" }
 
 fn main() -> u8 {
   options = cli.read<Options>("snowman") catch e { return cli.report(e) }
-  drawing = svg.document(blueprint.draw())
+  seed = options.seed else Random.below(1_000_000)
+  drawing = svg.document(blueprint.draw(seed))
   io.save_or_print(options.out?.path(), add => add(drawing)) catch e {
     return io.report(1, "snowman: {e}")
   }

@@ -5,9 +5,9 @@ fn with_tool(scene: fn()) { scenarios.run(main, autostart: false, scene) }
 
 test "it saves the same drawing that it prints" with scenarios {
   with_tool(() => {
-    printed = run_command("").stdout
+    printed = run_command("--seed 7").stdout
     expect printed.starts_with("<svg ") and printed.ends_with("</svg>\n")
-    expect run_command("--out walk.svg") == CommandResult {}
+    expect run_command("--seed 7 --out walk.svg") == CommandResult {}
     expect read_file("walk.svg") == printed
   })
 }

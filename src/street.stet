@@ -1,0 +1,126 @@
+// Lays out a street. He lives on the far side and works directly opposite, but the shade takes him
+// along the far pavement, over the road by the van, and all the way back along the near one.
+import random { Rng }
+import ./convex { Convex }
+import ./furniture
+import ./geometry { Rect, Stroke, circle, line, xy }
+import ./props { Prop, backward }
+import ./scenes { Episode, Scene, Signs, Stop }
+import ./sun { Sun }
+
+// The part of the sheet that shows the street.
+pub const view = Rect { left: 10, top: 10, right: 584, bottom: 340 }
+
+const far_row = 110.0
+const far_kerb = 146.0
+const van_lane = 214.0
+const near_kerb = 276.0
+const near_row = 302.0
+
+pub data Street {
+  sun: Sun,
+  facing: F64,  // 1 if he sets off to the right, and -1 if to the left
+  scenery: List<Prop>,
+  parked_van: Prop,
+  leaving_van: Prop,
+  stops: List<Stop>,
+}
+
+// Returns the x that's this far from the end of the street where he crosses.
+fn from_crossing(facing: F64, distance: F64) -> F64 {
+  view.center().x + facing * (view.width() / 2 - distance)
+}
+
+// Returns the room that a scene takes up, with him in it.
+fn extent(scene: Scene) -> Rect {
+  stop = scene.stop
+  ahead: F64 = if stop.episode is :overtaking { 62 } else { 20 }
+  figure = [stop.feet - xy(26 * stop.facing, 0), stop.feet + xy(ahead * stop.facing, 0)]
+  Rect.around(scene.prop.sketch.covers.flat_map(cover => cover.corners) + figure)
+}
+
+// Spreads the episodes evenly across the whole sheet, in the direction that he's walking.
+fn row(episodes: [Episode], y: F64, facing: F64, sun: Sun, signs: Signs) -> List<Scene> {
+  margin = 9.0
+  extents = episodes.map(episode => extent(scenes.stage(episode, xy(0, y), facing, sun, signs)))
+  gap = (view.width() - 2 * margin - extents.sum(room => room.width())) / F64(episodes.size - 1)
+  var staged = List<Scene>(), reached = from_crossing(-facing, margin)
+  for at, room in extents {
+    x = reached - if facing > 0 { room.left } else { room.right }
+    staged.push(scenes.stage(episodes[at], xy(x, y), facing, sun, signs))
+    reached += facing * (room.width() + gap)
+  }
+
+  staged
+}
+
+fn between(edit rng: Rng, low: F64, high: F64) -> F64 { low + (high - low) * rng.float() }
+
+pub fn lay_out(edit rng: Rng) -> Street {
+  facing = scenes.pick(edit rng, [1.0, -1.0])
+  side = scenes.pick(edit rng, [1.0, -1.0])
+  sun = Sun { reach: xy(side * between(edit rng, 0.45, 0.7), between(edit rng, 0.36, 0.48)) }
+  signs = Signs.choose(edit rng)
+
+  var far_episodes: List<Episode> = [:lamppost, :ladder]
+  rng.shuffle(edit far_episodes)
+  far = row([Episode.home] + far_episodes, far_row, facing, sun, signs)
+  near = row([:kerb, :overtaking, :office], near_row, -facing, sun, signs)
+
+  // Whichever way its shadow falls, he waits about as far from the end of the street.
+  parking = from_crossing(facing, between(edit rng, 125, 145)) - sun.reach.x * 20
+  van = scenes.stage(:van, xy(parking, van_lane), -facing, sun, signs)
+  driven = xy(parking - facing * between(edit rng, 175, 200), van_lane)
+  var leaving_van = scenes.stage(:van, driven, -facing, sun, signs).prop
+  furniture.exhaust(edit leaving_van)
+
+  Street {
+    sun,
+    facing,
+    scenery: (far + near).map(scene => scene.prop),
+    parked_van: van.prop,
+    leaving_van,
+    stops: (far + [van] + near).map(scene => scene.stop),
+  }
+}
+
+// The shadows that shelter him, which depend on whether the van has driven off yet.
+pub fn Street.shade(self, has_van_left: Bool) -> List<Convex> {
+  van = if has_van_left { @leaving_van } else { @parked_van }
+  @scenery.flat_map(prop => @sun.shadows(prop)) + @sun.shadows(van)
+}
+
+// The kerbs and whatever else lies flat on the ground.
+pub fn Street.markings(self) -> List<Stroke> {
+  var strokes = List<Stroke>()
+  for y in [far_kerb, near_kerb] {
+    for edge in [y, y + 2.5] {
+      strokes.push(line(xy(view.left, edge), xy(view.right, edge)))
+    }
+
+    for stone in 0..24 {
+      joint = xy(view.left + 12 + 24 * F64(stone), y + 2.5)
+      strokes.push(line(joint, joint + backward * 2.5 / -backward.y))
+    }
+  }
+
+  middle = (far_kerb + near_kerb) / 2 + 12
+  for dash in 0..14 {
+    left = view.left + 16 + 40 * F64(dash)
+    strokes.push(line(xy(left, middle), xy(left + 20, middle)))
+  }
+
+  manhole = xy(from_crossing(@facing, 430), 176)
+  strokes + [circle(manhole, 7), circle(manhole, 5.6)]
+}
+
+test "a street has the same ends and the same van, and fits on the sheet" (seed: Int) {
+  var rng = random.new(seed)
+  street = lay_out(edit rng)
+  episodes = street.stops.map(stop => stop.episode)
+  expect episodes.first() == :home and episodes.last() == :office
+  expect [Episode.lamppost, :ladder, :van, :kerb, :overtaking].all(episode => episodes.has(episode))
+  for prop in street.scenery + [street.parked_van, street.leaving_van] {
+    expect prop.sketch.strokes.all(stroke => stroke.all(point => view.has(point)))
+  }
+}
