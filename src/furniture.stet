@@ -1,5 +1,6 @@
 // The catalogue of street furniture. Each function builds one item into an empty prop.
-import ./geometry { Point, circle, xy }
+import math { tau }
+import ./geometry { Point, circle, closed, heading, xy }
 import ./props { Prop, points }
 
 pub fn house(edit prop: Prop, name: Str) {
@@ -107,4 +108,161 @@ pub fn exhaust(edit prop: Prop) {
   for puff, center in points("-57,10 -64,12 -74,14") {
     prop.mark_through(circle(center, 1.8 + 1.4 * F64(puff)))
   }
+}
+
+pub fn tree(edit prop: Prop) {
+  prop.shape("-4.5,0 4.5,0 2.5,46 -2.5,46")
+  prop.rod("0,30 10,46", 2.4)
+  var crown = prop.beside(0)
+  crown.oval(xy(0, 66), 25, 18)
+  for tuft in 0..11 {
+    crown.disc(xy(0, 66) + heading(F64(tuft) * tau / 11) * xy(25, 17), 9)
+  }
+
+  crown.fuse()
+  for leaf in points("-18,70 -6,80 9,76 20,66 3,64 -12,58 12,55") {
+    crown.mark_through([
+      leaf + xy(-3, 1),
+      leaf - xy(1.5, 0.5),
+      leaf + xy(1, -0.5),
+      leaf + xy(2.5, 1.5),
+    ])
+  }
+
+  prop.add(crown)
+}
+
+pub fn hoarding(edit prop: Prop) {
+  for across in [-26.0, 26.0] { prop.rod("{across},1 {across},30", 2.4) }
+  prop.box("-38,28 38,82", 3)
+  prop.panel("-35,31 35,79")
+  prop.sign("TIRED OF WINTER?", xy(0, 70), 5)
+  prop.sign("MELT AWAY", xy(-14, 60), 4)
+  prop.sign("IN SPAIN", xy(-14, 53), 4)
+  prop.mark("-35,42 -28,44 -21,42 -14,44 -7,42 0,44 7,42 14,44 21,42 28,44 35,42")
+  prop.mark_through(circle(xy(20, 56), 5))
+  for ray in 0..10 {
+    outward = heading(F64(ray) * tau / 10)
+    prop.mark_through([xy(20, 56) + outward * 6.5, xy(20, 56) + outward * 10])
+  }
+}
+
+// It stands with its head away from its shadow, where he won't be in front of it.
+pub fn giraffe(edit prop: Prop) {
+  for leg in ["-12,38 -14,19 -13,1", "-7,38 -6,19 -8,1", "14,38 12,19 13,1", "19,38 22,19 21,1"] {
+    prop.rod(leg, 2.6)
+  }
+
+  prop.rod("23,46 29,36 29,29", 0.8)
+  for horn in ["-23,87 -22,93", "-20,86 -18,92"] { prop.rod(horn, 1.2) }
+  var hide = prop.beside(0)
+  hide.oval(xy(4, 43), 21, 11)
+  hide.shape("-16,43 -2,50 -19,86 -25,84")
+  hide.shape("-19,82 -18,87 -24,89 -35,83 -34,79")
+  hide.fuse()
+  hide.mark_through(circle(xy(-25, 85.5), 0.5))
+  for spot in points("-20,76 -17,68 -14,60 -10,52 -8,42 0,47 3,38 10,46 17,41") {
+    hide.mark_through(closed(points("-2,0 -1,2 1.6,1.5 2,-1 -0.5,-2").map(corner => spot + corner)))
+  }
+
+  prop.add(hide)
+}
+
+// The pane itself is only marks, since it stops no light.
+pub fn glass(edit prop: Prop) {
+  prop.panel("-27,16 27,72")
+  prop.mark("-23,56 -11,68 | -23,50 -5,68 | 12,20 23,31 | 17,20 23,26")
+  walker(edit prop, -40, xy(13, 34))
+  var other = prop.beside(40)
+  other.facing = -prop.facing
+  walker(edit other, 0, xy(13, 34))
+  prop.add(other)
+}
+
+pub fn balloons(edit prop: Prop) {
+  walker(edit prop, -22, xy(15, 42))
+  bunch = points("-3,82 11,84 23,76 -8,68 18,63 6,71")
+  for center in bunch { prop.rod_through([xy(-7, 42), center - xy(0, 8)], 0.15) }
+  for center in bunch { prop.oval(center, 7.5, 9) }
+}
+
+pub fn phone_box(edit prop: Prop) {
+  prop.box("-17,0 17,72", 22)
+  prop.shape("-18,72 18,72 15,78 6,81 -6,81 -15,78", 22)
+  prop.panel("-14,63 14,70")
+  prop.sign("TELEPHONE", xy(0, 64.8), 3.4)
+  prop.panel("-13,6 13,60")
+  prop.mark("-6,6 -6,60 | 6,6 6,60")
+  for bar in 1..6 { prop.mark("-13,{6 + 9 * bar} 13,{6 + 9 * bar}") }
+}
+
+pub fn pillar_box(edit prop: Prop) {
+  prop.box("-13,0 13,5", 12)
+  prop.box("-12,5 12,42", 12)
+  prop.shape("-14,42 14,42 11,47 4,49 -4,49 -11,47", 12)
+  prop.panel("-7,34 7,37")
+  prop.sign("POST", xy(0, 26), 4)
+  prop.panel("-5,11 5,21")
+}
+
+pub fn dog(edit prop: Prop) {
+  for leg in ["-24,12 -26,1.5 -23,1.5", "-18,12 -17,1.5 -14,1.5", "19,12 18,1.5 21,1.5"] {
+    prop.rod(leg, 3)
+  }
+
+  prop.rod("-28,20 -34,24 -36,32", 1.8)
+  var coat = prop.beside(0)
+  coat.rod("-22,16 20,16", 16)
+  coat.rod("21,18 26,29", 9)
+  coat.shape("22,28 24,35 31,35 43,30 42,27 28,25")
+  coat.fuse()
+  prop.add(coat)
+  prop.oval(xy(24, 28.5), 2.8, 6)
+  prop.disc(xy(42.5, 29.5), 1.3)
+  prop.mark_through(circle(xy(31, 32), 0.5))
+}
+
+pub fn parasol(edit prop: Prop) {
+  prop.rod("0,1 0,46", 1.6)
+  prop.shape("-7,0 7,0 3,3 -3,3")
+  prop.box("-15,22 15,24")
+  prop.shape("-11,24 -7,24 -6,29 -12,29")
+  prop.mark("-9,30.5 -10,32.5 -8,34.5 -9,36.5")
+  prop.shape("-30,40 30,40 30,44 17,54 0,58 -17,54 -30,44")
+  prop.mark("-30,44 30,44 | -15,40 -15,44 0,58 15,44 15,40 | 0,40 0,58")
+}
+
+pub fn newspaper(edit prop: Prop) {
+  for across in [-27.0, 27.0] { prop.rod("{across},1 {across},34", 2.4) }
+  for slat in [14, 22, 29] { prop.box("-31,{slat} 31,{slat + 4}") }
+  for leg in ["-12,20 -13,2 -17,2", "-4,20 -3,2 1,2"] { prop.rod(leg, 3.8) }
+  prop.disc(xy(-8, 48), 5.5)
+  prop.box("-17,47 1,48.4")
+  prop.shape("-27,23 11,23 12,46 -28,46")
+  prop.sign("THAW LATEST", xy(-8, 38.5), 4)
+  for rule in [27, 30, 33] { prop.mark("-24,{rule} -10,{rule} | -6,{rule} 8,{rule}") }
+}
+
+pub fn salt_bin(edit prop: Prop) {
+  prop.shape("-22,0 22,0 25,30 -25,30", 16)
+  prop.shape("-27,30 27,30 24,35 -24,35", 17)
+  prop.sign("ROAD SALT", xy(0, 18), 5)
+}
+
+pub fn hedge(edit prop: Prop) {
+  var leaves = prop.beside(0)
+  leaves.box("-32,0 32,26")
+  for tuft in -4..=4 { leaves.disc(xy(7.2 * F64(tuft), 26), 5) }
+
+  // The topiary is of someone he knows.
+  for (height, radius) in [(35.0, 7.0), (45.0, 5.0), (52.5, 3.6)] {
+    leaves.disc(xy(-18, height), radius)
+  }
+
+  leaves.fuse()
+  for leaf in points("-24,8 -14,19 -5,9 4,22 13,12 24,19 -20,34") {
+    leaves.mark_through([leaf + xy(-1.5, 1), leaf, leaf + xy(1.5, 1)])
+  }
+
+  prop.add(leaves)
 }

@@ -94,7 +94,7 @@ pub fn Prop.rod_through(edit self, joints: [Point], thickness: F64) {
     bones.solid(ellipse(joints[i - 1], radius, radius) + ellipse(joints[i], radius, radius))
   }
 
-  bones.sketch.strokes = outline_of_all(bones.sketch.covers)
+  bones.fuse()
   @add(bones)
 }
 
@@ -104,6 +104,9 @@ pub fn Prop.rod(edit self, joints: Str, thickness: F64) { @rod_through(points(jo
 pub fn outline_of_all(shapes: [Convex]) -> List<Stroke> {
   convex.outside(shapes.map(shape => shape.outline()), shapes)
 }
+
+// Makes the parts so far look like one, by leaving only their common outline.
+pub fn Prop.fuse(edit self) { @sketch.strokes = outline_of_all(@sketch.covers) }
 
 // Marks, panels and signs are drawn on the surface, so they hide nothing and cast no shadow.
 pub fn Prop.mark_through(edit self, stroke: [Point]) {

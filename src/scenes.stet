@@ -6,17 +6,32 @@ import ./props { Prop, backward }
 import ./snowman { Stance }
 import ./sun { Sun }
 
-// `tall` things stand on the far pavement, where they don't hide the road. A slash in a caption
-// starts a new line.
-pub table Episode | title: Str   | stance: Stance | caption: Str {
-  home            | "HOME"       | :standing      | "LEAVES HOME,/FULLY WOUND"
-  lamppost        | "LAMPPOST"   | :flattened     | "BREATHES IN"
-  ladder          | "LADDER"     | :trotting      | "LADDER PROVES TO BE/MOSTLY HOLES"
-  van             | "VAN"        | :standing      | "WAITS BESIDE VAN./VAN LOOKS PERMANENT"
-  kerb            | "NO VAN"     | :alarmed       | "REACHES KERB,/SOMEWHAT REDUCED"
-  overtaking      | "HEAD START" | :overtaken     | "IS OVERTAKEN/BY OWN HEAD"
-  office          | "OFFICE"     | :standing      | "SOMETHING ARRIVES"
+// `shelter` is the point of the prop, across and up, in whose shadow he stands.
+pub table Episode | title: Str   | stance: Stance | shelter: (F64, F64) {
+  home            | "HOME"       | :standing      | (22, 54)
+  lamppost        | "LAMPPOST"   | :flattened     | (0, 21)
+  ladder          | "LADDER"     | :trotting      | (0, furniture.ladder_height)
+  van             | "VAN"        | :standing      | (-42, 38)
+  kerb            | "NO VAN"     | :alarmed       | (0, 0)
+  overtaking      | "HEAD START" | :overtaken     | (0, 0)
+  office          | "OFFICE"     | :standing      | (4, 34)
+  tree            | "TREE"       | :standing      | (10, 64)
+  hoarding        | "HOARDING"   | :alarmed       | (26, 62)
+  giraffe         | "GIRAFFE"    | :standing      | (17, 45)
+  glass           | "GLASS"      | :standing      | (0, 30)
+  balloons        | "BALLOONS"   | :standing      | (7, 72)
+  phone_box       | "TELEPHONE"  | :standing      | (10, 58)
+  pillar_box      | "PILLAR BOX" | :flattened     | (7, 36)
+  dog             | "DOG"        | :alarmed       | (0, 17)
+  parasol         | "CAFE"       | :standing      | (10, 47)
+  newspaper       | "BENCH"      | :standing      | (22, 31)
+  salt_bin        | "SALT"       | :trotting      | (16, 26)
+  hedge           | "HEDGE"      | :standing      | (16, 22)
 }
+
+// Tall things go on the far pavement, since on the near one they would hide the road.
+pub const tall_extras: List<Episode> = [:tree, :hoarding, :giraffe, :glass, :balloons, :phone_box]
+pub const low_extras: List<Episode> = [:pillar_box, :dog, :parasol, :newspaper, :salt_bin, :hedge]
 
 // `approach` and `exit` are points that he has to pass, straight before and after the stop.
 pub data Stop {
@@ -59,30 +74,26 @@ pub fn Signs.choose(edit rng: Rng) -> Signs {
   Signs { house: pick(edit rng, houses), firm: pick(edit rng, firms), trade, slogan }
 }
 
-// Builds the episode's prop, and returns the point of it in whose shadow he stands.
-fn build(episode: Episode, edit prop: Prop, signs: Signs) -> Point {
+fn build(episode: Episode, edit prop: Prop, signs: Signs) {
   match episode {
-    :home => {
-      furniture.house(edit prop, signs.house)
-      xy(22, 54)
-    }
-    :lamppost => {
-      furniture.lamppost(edit prop)
-      xy(0, 21)
-    }
-    :ladder => {
-      furniture.ladder(edit prop)
-      xy(0, furniture.ladder_height)
-    }
-    :van => {
-      furniture.van(edit prop, signs.trade, signs.slogan)
-      xy(-42, 38)
-    }
-    :office => {
-      furniture.office(edit prop, signs.firm)
-      xy(4, 34)
-    }
-    :kerb | :overtaking => xy(0, 0)
+    :home => furniture.house(edit prop, signs.house)
+    :van => furniture.van(edit prop, signs.trade, signs.slogan)
+    :office => furniture.office(edit prop, signs.firm)
+    :lamppost => furniture.lamppost(edit prop)
+    :ladder => furniture.ladder(edit prop)
+    :tree => furniture.tree(edit prop)
+    :hoarding => furniture.hoarding(edit prop)
+    :giraffe => furniture.giraffe(edit prop)
+    :glass => furniture.glass(edit prop)
+    :balloons => furniture.balloons(edit prop)
+    :phone_box => furniture.phone_box(edit prop)
+    :pillar_box => furniture.pillar_box(edit prop)
+    :dog => furniture.dog(edit prop)
+    :parasol => furniture.parasol(edit prop)
+    :newspaper => furniture.newspaper(edit prop)
+    :salt_bin => furniture.salt_bin(edit prop)
+    :hedge => furniture.hedge(edit prop)
+    :kerb | :overtaking => {}
   }
 }
 
@@ -93,8 +104,9 @@ pub fn stage(episode: Episode, foot: Point, facing: F64, sun: Sun, signs: Signs)
   // What's on the move goes his way. The rest faces its shadow, so that he hides less of it.
   is_moving = episode is :ladder | :van
   var prop = Prop { foot, facing: if is_moving { facing } else { sun.reach.x.sign() } }
-  shelter = build(episode, edit prop, signs)
-  feet = sun.cast(foot + xy(shelter.x * prop.facing, 0), shelter.y)
+  build(episode, edit prop, signs)
+  (across, height) = episode.shelter
+  feet = sun.cast(foot + xy(across * prop.facing, 0), height)
   if episode is not :ladder { return Scene { prop, stop: Stop { episode, feet, facing } } }
 
   // He takes it rung by rung, and is drawn at one that appears to be between the two who carry it.
@@ -113,5 +125,5 @@ test "he stands in the shadow of whatever he stops beside" {
   sun = Sun { reach: xy(each(-0.7, -0.45, 0.45, 0.7), each(0.36, 0.48)) }
   scene = stage(each(Episode.all), xy(300, 100), each(1.0, -1.0), sun, Signs.choose(edit rng))
   is_sheltered = sun.shadows(scene.prop).any(shadow => shadow.has(scene.stop.feet))
-  expect is_sheltered == (scene.stop.episode is not :kerb | :overtaking)
+  expect is_sheltered == (scene.stop.episode is not :kerb | :overtaking | :glass)
 }

@@ -62,10 +62,13 @@ pub fn lay_out(edit rng: Rng) -> Street {
   sun = Sun { reach: xy(side * between(edit rng, 0.45, 0.7), between(edit rng, 0.36, 0.48)) }
   signs = Signs.choose(edit rng)
 
-  var far_episodes: List<Episode> = [:lamppost, :ladder]
+  var far_episodes: List<Episode> = rng.sample(scenes.tall_extras, 2) + [:lamppost, :ladder]
   rng.shuffle(edit far_episodes)
   far = row([Episode.home] + far_episodes, far_row, facing, sun, signs)
-  near = row([:kerb, :overtaking, :office], near_row, -facing, sun, signs)
+
+  // The first two need no furniture, which leaves that end of the road clear for his scribble.
+  near_episodes = [Episode.kerb, :overtaking] + rng.sample(scenes.low_extras, 3) + [:office]
+  near = row(near_episodes, near_row, -facing, sun, signs)
 
   // Whichever way its shadow falls, he waits about as far from the end of the street.
   parking = from_crossing(facing, between(edit rng, 125, 145)) - sun.reach.x * 20
