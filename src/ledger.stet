@@ -1,7 +1,7 @@
 // Accounts for the snowman's line, in whole millimetres of ink. The drawing takes every length from
 // here, and this is the only module that can change one.
 
-pub const line_at_home = 1800
+pub const line_at_home = 2000
 
 pub type Line = Int where 0 <= it <= line_at_home
 
@@ -29,7 +29,7 @@ pub type Ledger {
 pub fn Ledger.at_home() -> Ledger {
   claim result.trail == 0
 
-  Ledger { base: 980, middle: 540, head: 280, trail: 0 }
+  Ledger { base: 1080, middle: 600, head: 320, trail: 0 }
 }
 
 pub fn Ledger.body(self) -> Int { @base + @middle + @head }
@@ -71,10 +71,10 @@ pub fn Ledger.after(self, stretches: [Light]) -> Ledger {
   ledger
 }
 
-expect Ledger.at_home().after([:shade, :sun(900), :shade])
-  == Ledger { base: 459, middle: 254, head: 187, trail: 900 }
+expect Ledger.at_home().after([:shade, :sun(1000), :shade])
+  == Ledger { base: 505, middle: 281, head: 214, trail: 1000 }
 
 test "the last of him to go is his head" {
-  expect Ledger.at_home().after([:sun(1000), :sun(799)])
-    == Ledger { base: 0, middle: 0, head: 1, trail: 1799 }
+  expect Ledger.at_home().after([:sun(1000), :sun(999)])
+    == Ledger { base: 0, middle: 0, head: 1, trail: 1999 }
 }

@@ -1,6 +1,6 @@
 import ./geometry { distance }
 
-type Melt = Int where 0 <= it < 1800
+type Melt = Int where 0 <= it < 2000
 
 test "his spirals measure what the ledger says, however he stands" (melt: Melt, stance: Stance) {
   ledger = Ledger.at_home().after([:sun(melt)])
@@ -25,5 +25,5 @@ test "he can be drawn down to his last millimetre" {
     headgear: each(Headgear.all),
   }
 
-  expect draw(Ledger.at_home().after([:sun(1799)]), pose).spirals.size == 1
+  expect draw(Ledger.at_home().after([:sun(1999)]), pose).spirals.size == 1
 }
