@@ -1,6 +1,6 @@
 // Convex polygons, which is all that shadows and silhouettes are made of, and the clipping of
 // strokes against them.
-import ./geometry { Point, Rect, Stroke, closed, distance, line, xy }
+import ./geometry { Point, Rect, Stroke, closed, distance, ellipse, line, xy }
 
 // The corners go round so that the inside is on the positive side of every edge.
 pub type Convex { pub readonly corners: List<Point>, pub readonly bounds: Rect }
@@ -37,6 +37,12 @@ pub fn Convex.of(rect: Rect) -> Convex { Convex.around(rect.corners()) }
 
 pub fn Convex.moved(self, by: Point) -> Convex {
   Convex.around(@corners.map(corner => corner + by))
+}
+
+// Returns the shape with a border of about this width.
+pub fn Convex.grown(self, by: F64) -> Convex {
+  rim = ellipse(xy(0, 0), by, by)
+  Convex.around(@corners.flat_map(corner => rim.map(offset => corner + offset)))
 }
 
 pub fn Convex.outline(self) -> Stroke { closed(@corners) }

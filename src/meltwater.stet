@@ -72,7 +72,7 @@ pub fn wriggle(path: [Point], line: F64, obstacles: [Convex], edit rng: Rng) -> 
       offset = swirl_at(swirls, angle_step * F64(i))
 
       // While he's calm, he mostly sways from side to side and seldom loops.
-      (offset - ahead * offset.dot(ahead) * 0.45 * (1 - panic_level)) * room[i]
+      (offset - ahead * offset.dot(ahead) * 0.7 * (1 - panic_level)) * room[i]
     })
 
     if length(strayed(course, offsets, 1)) >= line { return fit(course, offsets, line) }

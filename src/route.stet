@@ -6,7 +6,7 @@ import ./geometry { Point, Rect, Stroke, distance, length, resample, steps_in, x
 const cell_size = 2.0
 
 // How far he'd like to stay from things, so that his trail has room to wriggle.
-const elbow_room = 8.0
+const elbow_room = 6.0
 
 // A grid of what it costs to go a millimetre, which is never less than 1.
 pub type Terrain { area: Rect, columns: Int, rows: Int, costs: List<F64> }

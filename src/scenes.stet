@@ -6,14 +6,15 @@ import ./props { Prop, backward }
 import ./snowman { Stance }
 import ./sun { Sun }
 
-// `shelter` is the point of the prop, across and up, in whose shadow he stands.
+// `shelter` is the point of the prop, across and up, in whose shadow he stands. With no prop,
+// it only says how far out on the pavement he is.
 pub table Episode | title: Str   | stance: Stance | shelter: (F64, F64) {
   home            | "HOME"       | :standing      | (22, 54)
   lamppost        | "LAMPPOST"   | :flattened     | (0, 21)
   ladder          | "LADDER"     | :trotting      | (0, furniture.ladder_height)
-  van             | "VAN"        | :standing      | (-42, 38)
-  kerb            | "NO VAN"     | :alarmed       | (0, 0)
-  overtaking      | "HEAD START" | :overtaken     | (0, 0)
+  van             | "VAN"        | :standing      | (-44, 32)
+  kerb            | "NO VAN"     | :alarmed       | (0, 44)
+  overtaking      | "HEAD START" | :overtaken     | (0, 44)
   office          | "OFFICE"     | :standing      | (4, 34)
   tree            | "TREE"       | :standing      | (10, 64)
   hoarding        | "HOARDING"   | :alarmed       | (26, 62)
@@ -27,6 +28,13 @@ pub table Episode | title: Str   | stance: Stance | shelter: (F64, F64) {
   newspaper       | "BENCH"      | :standing      | (22, 31)
   salt_bin        | "SALT"       | :trotting      | (16, 26)
   hedge           | "HEDGE"      | :standing      | (16, 22)
+}
+
+// An episode's share of the line that he loses by dithering in the sun afterward.
+pub table dithering(episode: Episode) -> Int {
+  :van   => 5
+  :glass => 1
+  else   => 0
 }
 
 // Tall things go on the far pavement, since on the near one they would hide the road.
@@ -107,6 +115,16 @@ pub fn stage(episode: Episode, foot: Point, facing: F64, sun: Sun, signs: Signs)
   build(episode, edit prop, signs)
   (across, height) = episode.shelter
   feet = sun.cast(foot + xy(across * prop.facing, 0), height)
+  if episode is :van {
+    // He goes after it a little way.
+    exit: List<Point> = [
+      feet + xy(10 * facing, 18),
+      feet + xy(62 * facing, 26),
+      feet + xy(30 * facing, 34),
+    ]
+    return Scene { prop, stop: Stop { episode, feet, facing, exit } }
+  }
+
   if episode is not :ladder { return Scene { prop, stop: Stop { episode, feet, facing } } }
 
   // He takes it rung by rung, and is drawn at one that appears to be between the two who carry it.

@@ -185,9 +185,7 @@ pub fn draw(ledger: Ledger, pose: Pose) -> Figure {
 
   // The balls hide things and cast shadows like any solid, but the spirals are their only outline.
   var snow = prop.beside(0)
-  for ball in balls {
-    snow.oval(ball.center, ball.radii.x + 0.2, ball.radii.y + 0.2)
-  }
+  for ball in balls { snow.oval(ball.center, ball.radii.x, ball.radii.y) }
 
   snow.sketch.strokes.clear()
   prop.add(snow)

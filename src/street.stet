@@ -72,7 +72,8 @@ pub fn lay_out(edit rng: Rng) -> Street {
 
   // Whichever way its shadow falls, he waits about as far from the end of the street.
   parking = from_crossing(facing, between(edit rng, 125, 145)) - sun.reach.x * 20
-  van = scenes.stage(:van, xy(parking, van_lane), -facing, sun, signs)
+  unlettered = Signs { ..signs, trade: "", slogan: "" }
+  van = scenes.stage(:van, xy(parking, van_lane), -facing, sun, unlettered)
   driven = xy(parking - facing * between(edit rng, 175, 200), van_lane)
   var leaving_van = scenes.stage(:van, driven, -facing, sun, signs).prop
   furniture.exhaust(edit leaving_van)
@@ -85,6 +86,12 @@ pub fn lay_out(edit rng: Rng) -> Street {
     leaving_van,
     stops: (far + [van] + near).map(scene => scene.stop),
   }
+}
+
+pub fn Street.all_props(self) -> List<Prop> { @scenery + [@parked_van, @leaving_van] }
+
+pub fn Street.van_stop(self) -> Int {
+  @stops.find_where(stop => stop.episode is :van) else panic("every street has a van")
 }
 
 // The shadows that shelter him, which depend on whether the van has driven off yet.
@@ -123,7 +130,7 @@ test "a street has the same ends and the same van, and fits on the sheet" (seed:
   episodes = street.stops.map(stop => stop.episode)
   expect episodes.first() == :home and episodes.last() == :office
   expect [Episode.lamppost, :ladder, :van, :kerb, :overtaking].all(episode => episodes.has(episode))
-  for prop in street.scenery + [street.parked_van, street.leaving_van] {
+  for prop in street.all_props() {
     expect prop.sketch.strokes.all(stroke => stroke.all(point => view.has(point)))
   }
 }

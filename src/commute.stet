@@ -1,0 +1,178 @@
+// Walks him down a street: finds the route, works out what the sun takes, and lays that as trail.
+import random { Rng }
+import ./convex { Convex }
+import ./geometry { Rect, Stroke, length, resample, steps_in }
+import ./ledger { Ledger, Light, Line, line_at_home }
+import ./meltwater
+import ./route { Terrain }
+import ./scenes { Stop }
+import ./snowman { Figure, Pose }
+import ./street as streets { Street, view }
+
+// `rate` is the line that he loses for each millimetre of sun that he hurries through. What arrives
+// is from `least` to `most`, and the difference is lost in mishaps.
+pub table Weather | rate: F64 | least: Int | most: Int {
+  brisk           | 1.13      | 320        | 420
+  mild            | 1.18      | 120        | 240
+  scorching       | 1.22      | 25         | 70
+}
+
+// He isn't in the sun unless he gets this far from shade, since a trail needs some room.
+const shadow_fringe = 0.6
+
+// A street that leaves less line than this for mishaps isn't disastrous enough to draw.
+const least_for_mishaps = 550
+
+data Stretch { path: Stroke, light: Light }
+
+// The way from one stop to the next.
+type Leg = List<Stretch>
+
+// `trail` and `shaded_route` are how he got here from the stop before.
+pub data Visit {
+  stop: Stop,
+  ledger: Ledger,
+  figure: Figure,
+  trail: List<Stroke> = [],
+  shaded_route: List<Stroke> = [],
+}
+
+pub data Commute { street: Street, weather: Weather, visits: List<Visit> }
+
+fn choose_poses(street: Street) -> List<Pose> {
+  street.stops.map(stop => Pose {
+    feet: stop.feet,
+    facing: stop.facing,
+    stance: stop.episode.stance,
+  })
+}
+
+// What he can't be seen to walk through: the furniture, both vans, and the margins of the sheet.
+fn fixed_obstacles(street: Street) -> List<Convex> {
+  outer = view.grown(20)
+  margins = [
+    Rect { ..outer, right: view.left },
+    Rect { ..outer, left: view.right },
+    Rect { ..outer, bottom: view.top },
+    Rect { ..outer, top: view.bottom },
+  ]
+  street.all_props().flat_map(prop => prop.sketch.covers) + margins.list().map(Convex.of)
+}
+
+// His size depends on the route, so the route goes round him at a large size and at a small one.
+fn room_for_figures(street: Street, poses: [Pose]) -> List<Convex> {
+  var covers = List<Convex>()
+  for at, pose in poses {
+    for melt in if at > street.van_stop() { [1400, 1750] } else { [0, 600] } {
+      covers.extend(snowman.draw(Ledger.at_home().after([:sun(melt)]), pose).prop.sketch.covers)
+    }
+  }
+
+  covers
+}
+
+fn exposure(path: Stroke, shade: [Convex], weather: Weather) -> Stretch {
+  samples = resample(path, steps_in(length(path), 0.25))
+  if samples.all(point => convex.clearance(point, shade, shadow_fringe) < shadow_fringe) {
+    return Stretch { path, light: :shade }
+  }
+
+  melt = Line.of(steps_in(length(path) * weather.rate, 1)) else panic("no stretch is that long")
+  Stretch { path, light: :sun(melt) }
+}
+
+fn find_legs(street: Street, poses: [Pose], weather: Weather) -> List<Leg> {
+  obstacles = fixed_obstacles(street) + room_for_figures(street, poses)
+  var legs = List<Leg>()
+  for (has_van_left, first, last) in [
+    (false, 0, street.van_stop()),
+    (true, street.van_stop(), poses.size - 1),
+  ] {
+    shade = street.shade(has_van_left)
+    terrain = Terrain.survey(view, shade, obstacles)
+    for at in first..last {
+      (from, to) = (street.stops[at], street.stops[at + 1])
+      path = terrain.path([from.feet] + from.exit, to.approach + [to.feet])
+      legs.push(convex.split(path, shade).map(piece => exposure(piece.stroke, shade, weather)))
+    }
+  }
+
+  legs
+}
+
+// Shares `extra` line among the mishaps. Each spends its share on the longest sunny stretch of the
+// leg that follows it. Returns false if one has no such stretch.
+fn add_mishaps(edit legs: List<Leg>, stops: [Stop], extra: Int) -> Bool {
+  shares = stops.sum(stop => scenes.dithering(stop.episode))
+  for at, stop in stops {
+    if scenes.dithering(stop.episode) == 0 { continue }
+    longest = legs[at].find_max_by(stretch => stretch.light.melt()) else return false
+    :sun(melt) = legs[at][longest].light else return false
+    legs[at][longest].light = :sun(melt + extra * scenes.dithering(stop.episode) / shares)
+  }
+
+  true
+}
+
+// Returns false if the trail can't be laid where all of it would show.
+fn lay_trail(
+  edit visit: Visit,
+  leg: Leg,
+  covers: [Convex],
+  shadows: [Convex],
+  edit rng: Rng,
+) -> Bool {
+  obstacles = covers + shadows
+  for stretch in leg {
+    match stretch.light {
+      :shade => visit.shaded_route.push(stretch.path)
+      :sun(melt) => {
+        trail = meltwater.wriggle(stretch.path, F64(melt), obstacles, edit rng) else return false
+        visit.trail.push(trail)
+      }
+    }
+  }
+
+  convex.inside(visit.trail, obstacles).sum(part => length(part)) < 0.01
+}
+
+// Returns none if this street doesn't make a good drawing.
+fn attempt(edit rng: Rng, weather: Weather) -> Commute? {
+  street = streets.lay_out(edit rng)
+  poses = choose_poses(street)
+  var legs = find_legs(street, poses, weather)
+  hurrying = legs.sum(leg => leg.sum(stretch => stretch.light.melt()))
+  extra = line_at_home - hurrying - rng.between(weather.least, weather.most)
+  if extra < least_for_mishaps or not add_mishaps(edit legs, street.stops, extra) { return none }
+
+  var visits = List<Visit>(), ledger = Ledger.at_home()
+  for at, stop in street.stops {
+    if at > 0 {
+      ledger = ledger.after(legs[at - 1].map(stretch => stretch.light))
+    }
+
+    visits.push(Visit { stop, ledger, figure: snowman.draw(ledger, poses[at]) })
+  }
+
+  covers = fixed_obstacles(street) + visits.flat_map(visit => visit.figure.prop.sketch.covers)
+  for at, leg in legs {
+    // The departing van's shadow is hatched on the same sheet, so he keeps out of it all along.
+    var shadows = street.shade(true)
+    if at < street.van_stop() { shadows.extend(street.sun.shadows(street.parked_van)) }
+    if not lay_trail(edit visits[at + 1], leg, covers, shadows, edit rng) { return none }
+  }
+
+  Commute { street, weather, visits }
+}
+
+// Tries the seed's streets in turn, and most will do. Without a forecast, the seed picks the
+// weather.
+pub fn plan(seed: Int, forecast: Weather?) -> Commute {
+  var rng = random.new(seed)
+  usual = scenes.pick(edit rng, Weather.all)
+  for _ in 0..200 {
+    if attempt(edit rng, forecast else usual) is some(commute) { return commute }
+  }
+
+  panic("one street in 200 can be walked")
+}

@@ -1,0 +1,60 @@
+import ./geometry { distance }
+
+fn ink(strokes: [Stroke]) -> F64 { strokes.sum(stroke => length(stroke)) }
+
+fn expect_line_is_kept(commute: Commute) {
+  var trail = 0.0
+  for visit in commute.visits {
+    trail += ink(visit.trail)
+    expect (ink(visit.figure.spirals) + trail).is_near(2000, 0.01)
+    expect trail.is_near(F64(visit.ledger.trail), 0.01)
+  }
+}
+
+// Looks at every point, and doesn't use the clipping that the code relies on.
+fn expect_melting_only_in_sun(commute: Commute) {
+  var has_van_left = false
+  for visit in commute.visits {
+    shade = commute.street.shade(has_van_left)
+    for stroke in visit.trail {
+      expect stroke[1..stroke.size - 1].all(point => not shade.any(shadow => shadow.has(point)))
+    }
+
+    // He gets nowhere in the sun for nothing.
+    for stroke in visit.shaded_route {
+      expect stroke.all(point => convex.clearance(point, shade, 5) < 0.75)
+    }
+
+    if visit.stop.episode is :van { has_van_left = true }
+  }
+}
+
+fn expect_unbroken_route(commute: Commute) {
+  for at in 1..commute.visits.size {
+    visit = commute.visits[at]
+    var reached = commute.visits[at - 1].stop.feet, left = visit.trail + visit.shaded_route
+    while left.find_min_by(stroke => distance(stroke[0], reached)) is some(next) {
+      stroke = left.remove(next)
+      expect distance(stroke[0], reached) < 0.01
+      reached = stroke[stroke.size - 1]
+    }
+
+    expect distance(reached, visit.stop.feet) < 0.01
+  }
+}
+
+fn expect_disaster(commute: Commute) {
+  kerb = commute.visits[commute.street.van_stop() + 1]
+  expect ink(kerb.trail) > 450
+  arrival = commute.visits[commute.visits.size - 1]
+  expect commute.weather.least <= arrival.ledger.body() <= commute.weather.most + 5
+}
+
+test "every walk keeps the rules" (seed: Int, weather: Weather) {
+  set_time_limit(120s)
+  commute = plan(seed, weather)
+  expect_line_is_kept(commute)
+  expect_melting_only_in_sun(commute)
+  expect_unbroken_route(commute)
+  expect_disaster(commute)
+}

@@ -1,0 +1,81 @@
+// Draws the street with the walk on it. Everything gives way to the snowman, and the trail was laid
+// where nothing stands, so none of his line is ever hidden.
+import ./commute { Commute }
+import ./convex { Convex }
+import ./geometry { Stroke, dashed }
+import ./props { Sketch }
+import ./street { view }
+import ./sun { Sun }
+import ./svg { Layer }
+
+fn hatched(sun: Sun, shadows: [Convex], gap: F64) -> List<Stroke> {
+  sun.hatch(shadows, gap) + props.outline_of_all(shadows)
+}
+
+fn standing(commute: Commute) -> Sketch {
+  street = commute.street
+
+  // The van is drawn twice, so where it was parked is only a ghost of dashes.
+  var ghost = street.parked_van
+  ghost.sketch.strokes = dashed(ghost.sketch.strokes, 0.9)
+  furniture = (street.scenery + [ghost, street.leaving_van]).sorted_by(prop => prop.foot.y)
+
+  var sketch = Sketch {}
+  for prop in furniture { sketch.overlay(prop.sketch) }
+
+  // A clear border keeps him from getting lost in the furniture once he's small.
+  for visit in commute.visits {
+    figure = visit.figure.prop.sketch
+    sketch.overlay(Sketch { ..figure, covers: figure.covers.map(cover => cover.grown(1)) })
+  }
+
+  sketch
+}
+
+fn ground(commute: Commute) -> List<Layer> {
+  (street, sun) = (commute.street, commute.street.sun)
+  shade = street.shade(true)
+  lost_shade = sun.shadows(street.parked_van)
+
+  // He has a shadow of his own only when he's in the sun. It's no shelter, so it's hatched lightly.
+  var own_shadows = List<Convex>()
+  for at, visit in commute.visits {
+    is_sheltered = street.shade(at > street.van_stop()).any(shadow => shadow.has(visit.stop.feet))
+    if not is_sheltered { own_shadows.extend(sun.shadows(visit.figure.prop)) }
+  }
+
+  [
+    Layer { name: "street", pen: :fine, strokes: street.markings() },
+    Layer { name: "shadows", pen: :fine, strokes: hatched(sun, shade, 1.3) },
+    Layer { name: "lost-shadow", pen: :fine, strokes: dashed(hatched(sun, lost_shade, 2.2), 0.9) },
+    Layer {
+      name: "own-shadows",
+      pen: :fine,
+      strokes: convex.outside(sun.hatch(own_shadows, 1.6), shade),
+    },
+    Layer {
+      name: "shaded-route",
+      pen: :bold,
+      strokes: dashed(commute.visits.flat_map(visit => visit.shaded_route), 1.6),
+    },
+  ]
+}
+
+pub fn draw(commute: Commute) -> List<Layer> {
+  upright = standing(commute)
+  var layers = ground(commute)
+  for edit layer in layers {
+    layer.strokes = convex.inside(convex.outside(layer.strokes, upright.covers), [Convex.of(view)])
+  }
+
+  layers.push(Layer { name: "furniture", pen: :medium, strokes: upright.strokes })
+  for at, visit in commute.visits {
+    if at > 0 {
+      layers.push(Layer { name: "trail-{at + 1}", pen: :bold, strokes: visit.trail })
+    }
+
+    layers.push(Layer { name: "body-{at + 1}", pen: :medium, strokes: visit.figure.spirals })
+  }
+
+  layers
+}
