@@ -3,6 +3,7 @@ import random { Rng }
 import ./convex { Convex }
 import ./geometry { Rect, Stroke, length, resample, steps_in }
 import ./ledger { Ledger, Light, Line, line_at_home }
+import ./losses { Litter, Loss }
 import ./meltwater
 import ./route { Terrain }
 import ./scenes { Stop }
@@ -31,21 +32,14 @@ type Leg = List<Stretch>
 // `trail` and `shaded_route` are how he got here from the stop before.
 pub data Visit {
   stop: Stop,
+  pose: Pose,
   ledger: Ledger,
   figure: Figure,
   trail: List<Stroke> = [],
   shaded_route: List<Stroke> = [],
 }
 
-pub data Commute { street: Street, weather: Weather, visits: List<Visit> }
-
-fn choose_poses(street: Street) -> List<Pose> {
-  street.stops.map(stop => Pose {
-    feet: stop.feet,
-    facing: stop.facing,
-    stance: stop.episode.stance,
-  })
-}
+pub data Commute { street: Street, weather: Weather, visits: List<Visit>, litter: List<Litter> }
 
 // What he can't be seen to walk through: the furniture, both vans, and the margins of the sheet.
 fn fixed_obstacles(street: Street) -> List<Convex> {
@@ -136,10 +130,24 @@ fn lay_trail(
   convex.inside(visit.trail, obstacles).sum(part => length(part)) < 0.01
 }
 
+// Leaves each lost item beside the leg on which it fell. Returns none if there's no room for one.
+fn scatter(lost: [Loss], legs: [Leg], visits: [Visit], covers: [Convex]) -> List<Litter>? {
+  lines = visits.flat_map(visit => visit.trail + visit.shaded_route)
+  var litter = List<Litter>()
+  for loss in lost {
+    path = legs[loss.missed_at - 1].flat_map(stretch => stretch.path)
+    taken = covers + litter.map(earlier => Convex.of(earlier.prop.bounds()))
+    litter.push(try losses.drop(loss, path, taken, lines))
+  }
+
+  litter
+}
+
 // Returns none if this street doesn't make a good drawing.
 fn attempt(edit rng: Rng, weather: Weather) -> Commute? {
   street = streets.lay_out(edit rng)
-  poses = choose_poses(street)
+  lost = losses.choose(street.stops.size, edit rng)
+  poses = losses.poses(street.stops, lost, edit rng)
   var legs = find_legs(street, poses, weather)
   hurrying = legs.sum(leg => leg.sum(stretch => stretch.light.melt()))
   extra = line_at_home - hurrying - rng.between(weather.least, weather.most)
@@ -151,7 +159,7 @@ fn attempt(edit rng: Rng, weather: Weather) -> Commute? {
       ledger = ledger.after(legs[at - 1].map(stretch => stretch.light))
     }
 
-    visits.push(Visit { stop, ledger, figure: snowman.draw(ledger, poses[at]) })
+    visits.push(Visit { stop, pose: poses[at], ledger, figure: snowman.draw(ledger, poses[at]) })
   }
 
   covers = fixed_obstacles(street) + visits.flat_map(visit => visit.figure.prop.sketch.covers)
@@ -162,7 +170,7 @@ fn attempt(edit rng: Rng, weather: Weather) -> Commute? {
     if not lay_trail(edit visits[at + 1], leg, covers, shadows, edit rng) { return none }
   }
 
-  Commute { street, weather, visits }
+  Commute { street, weather, litter: try scatter(lost, legs, visits, covers), visits }
 }
 
 // Tries the seed's streets in turn, and most will do. Without a forecast, the seed picks the

@@ -43,9 +43,20 @@ fn expect_unbroken_route(commute: Commute) {
   }
 }
 
+fn expect_trail_in_plain_view(commute: Commute) {
+  things = commute.street.all_props()
+    + commute.litter.map(item => item.prop)
+    + commute.visits.map(visit => visit.figure.prop)
+  covers = things.flat_map(prop => prop.sketch.covers)
+  for stroke in commute.visits.flat_map(visit => visit.trail) {
+    expect stroke.all(point => view.has(point) and not covers.any(cover => cover.has(point)))
+  }
+}
+
 fn expect_disaster(commute: Commute) {
   kerb = commute.visits[commute.street.van_stop() + 1]
   expect ink(kerb.trail) > 450
+  expect commute.litter.any(item => item.loss.item is :carrot)
   arrival = commute.visits[commute.visits.size - 1]
   expect commute.weather.least <= arrival.ledger.body() <= commute.weather.most + 5
 }
@@ -56,5 +67,6 @@ test "every walk keeps the rules" (seed: Int, weather: Weather) {
   expect_line_is_kept(commute)
   expect_melting_only_in_sun(commute)
   expect_unbroken_route(commute)
+  expect_trail_in_plain_view(commute)
   expect_disaster(commute)
 }

@@ -24,9 +24,10 @@ fn standing(commute: Commute) -> Sketch {
   for prop in furniture { sketch.overlay(prop.sketch) }
 
   // A clear border keeps him from getting lost in the furniture once he's small.
-  for visit in commute.visits {
-    figure = visit.figure.prop.sketch
-    sketch.overlay(Sketch { ..figure, covers: figure.covers.map(cover => cover.grown(1)) })
+  for prop in commute.visits.map(visit => visit.figure.prop)
+      + commute.litter.map(item => item.prop) {
+    covers = prop.sketch.covers.map(cover => cover.grown(1))
+    sketch.overlay(Sketch { strokes: copy prop.sketch.strokes, covers })
   }
 
   sketch
@@ -38,7 +39,7 @@ fn ground(commute: Commute) -> List<Layer> {
   lost_shade = sun.shadows(street.parked_van)
 
   // He has a shadow of his own only when he's in the sun. It's no shelter, so it's hatched lightly.
-  var own_shadows = List<Convex>()
+  var own_shadows = commute.litter.flat_map(item => sun.shadows(item.prop))
   for at, visit in commute.visits {
     is_sheltered = street.shade(at > street.van_stop()).any(shadow => shadow.has(visit.stop.feet))
     if not is_sheltered { own_shadows.extend(sun.shadows(visit.figure.prop)) }
