@@ -1,0 +1,188 @@
+// Finds room on a crowded drawing for callouts and dimensions. It keeps a grid of how much it would
+// matter to write over each place, tries many positions, and takes the least harmful.
+import ./convex { Convex }
+import ./geometry {
+  Point, Rect, Stroke, circle, closed, distance, length, line, resample, steps_in, xy,
+}
+import ./lettering
+
+const cell_size = 1.5
+const text_height = 3.3
+const line_height = 5.0
+const balloon_radius = 3.8
+
+// The cost of writing over one cell.
+pub table Worth | cost: F64 {
+  ground        | 0.25
+  furniture     | 6
+  leader        | 12
+  essential     | 1000
+}
+
+// `blanks` are the places where lettering lies, from which everything else should be left out.
+pub type Annotator {
+  area: Rect,
+  columns: Int,
+  costs: List<F64>,
+  pub readonly lines: List<Stroke> = [],
+  pub readonly letters: List<Stroke> = [],
+  pub readonly blanks: List<Convex> = [],
+}
+
+pub fn Annotator.new(area: Rect) -> Annotator {
+  columns = steps_in(area.width(), cell_size)
+  Annotator { area, columns, costs: List.filled(columns * steps_in(area.height(), cell_size), 0.0) }
+}
+
+// Returns the column and row of the cell that's nearest to the point.
+fn Annotator.place(self, point: Point) -> (Int, Int) {
+  (
+    ((point.x - @area.left) / cell_size).to_int_clamped(0, @columns - 1),
+    ((point.y - @area.top) / cell_size).to_int_clamped(0, @costs.size / @columns - 1),
+  )
+}
+
+fn Annotator.cells_along(self, stroke: [Point]) -> List<Int> {
+  resample(stroke, steps_in(length(stroke), cell_size / 2)).map(point => {
+    (column, row) = @place(point)
+    row * @columns + column
+  })
+}
+
+fn Annotator.cells_in(self, rect: Rect) -> List<Int> {
+  (left, top) = @place(xy(rect.left, rect.top))
+  (right, bottom) = @place(xy(rect.right, rect.bottom))
+  var cells = List<Int>()
+  for row in top..=bottom {
+    for column in left..=right { cells.push(row * @columns + column) }
+  }
+
+  cells
+}
+
+pub fn Annotator.avoid(edit self, strokes: [Stroke], worth: Worth) {
+  for stroke in strokes {
+    for cell in @cells_along(stroke) { @costs[cell] = max(@costs[cell], worth.cost) }
+  }
+}
+
+pub fn Annotator.avoid_shapes(edit self, shapes: [Convex], worth: Worth) {
+  for shape in shapes {
+    for cell in @cells_in(shape.bounds) {
+      center = xy(F64(cell % @columns), F64(cell / @columns)) + 0.5
+      if shape.has(xy(@area.left, @area.top) + center * cell_size) {
+        @costs[cell] = max(@costs[cell], worth.cost)
+      }
+    }
+  }
+}
+
+// One way to draw an annotation: its thin lines, and the box that its lettering would take.
+data Draft { lines: List<Stroke>, box: Rect }
+
+fn Annotator.harm(self, draft: Draft) -> F64 {
+  if not draft.box.corners().all(corner => @area.grown(-1).has(corner)) { return F64.infinity() }
+
+  // A thin line can cross nearly anything, but a short one is easier to follow.
+  crossings =
+    draft.lines.sum(stroke => @cells_along(stroke).sum(cell => 1 + min(@costs[cell], 30) / 4))
+  @cells_in(draft.box).sum(cell => @costs[cell]) + crossings
+}
+
+// Draws the lines of the least harmful draft, and returns its box.
+fn Annotator.settle(edit self, drafts: [Draft]) -> Rect {
+  best = drafts.min_by(draft => @harm(draft)) else panic("there's always a draft")
+  @lines.extend(best.lines)
+  @avoid(best.lines, :leader)
+  @blanks.push(Convex.of(best.box))
+  @avoid_shapes([Convex.of(best.box.grown(2))], :essential)
+  best.box
+}
+
+fn box_around(center: Point, size: Point) -> Rect {
+  Rect.around([center - size / 2, center + size / 2])
+}
+
+fn text_size(text: Str) -> Point {
+  rows = text.split('/').list()
+  widest = rows.map(row => lettering.width(row, text_height)).max() else 0
+  xy(widest + 2, F64(rows.size) * line_height + 0.5)
+}
+
+fn Annotator.write(edit self, text: Str, box: Rect, align: lettering.Align) {
+  x = box.left + 1 + (box.width() - 2) * align.share
+  top = box.center().y - text_size(text).y / 2
+  for at, row in text.split('/').list() {
+    @letters.extend(
+      lettering.write(row, xy(x, top + 4.4 + F64(at) * line_height), text_height, align)
+    )
+  }
+}
+
+// Returns a line that ends in an arrowhead at `tip`.
+pub fn arrow(tail: Point, tip: Point) -> List<Stroke> {
+  back = (tail - tip).normalize_or_zero() * 3.2
+  spread = back.perpendicular() * 0.2
+  [line(tail, tip), closed([tip, tip + back + spread, tip + back - spread])]
+}
+
+// Writes a note, with a leader to the rim of one of the `targets`, which are circles with a center
+// and a radius. A slash in the text starts a new line.
+pub fn Annotator.call_out(edit self, number: Int?, text: Str, targets: [(Point, F64)]) {
+  require targets.size > 0
+
+  indent: F64 = if number is none { 0 } else { 2 * balloon_radius + 1.5 }
+  size = text_size(text).max(xy(0, indent)) + xy(indent, 0)
+  var drafts = List<Draft>()
+  for across in -32..=32 {
+    for down in -30..=30 {
+      box = box_around(targets[0].0 + xy(F64(across), F64(down)) * 3, size)
+      leaders = targets.map(((center, radius)) => {
+        tail = center.max(xy(box.left, box.top)).min(xy(box.right, box.bottom))
+        (
+          tail,
+          center + (tail - center).normalize_or_zero() * radius,
+          distance(tail, center) - radius,
+        )
+      })
+
+      (tail, tip, gap) = leaders.min_by(leader => leader.2) else panic("there's a target")
+      if gap > 5 { drafts.push(Draft { lines: arrow(tail, tip), box }) }
+    }
+  }
+
+  box = @settle(drafts)
+  @write(text, Rect { ..box, left: box.left + indent }, :left)
+  if number is some(n) {
+    center = xy(box.left + balloon_radius + 0.5, box.center().y)
+    @letters.push(circle(center, balloon_radius))
+    @letters.extend(lettering.write("{n}", center + xy(0, text_height / 2), text_height, :center))
+  }
+}
+
+// Dimensions the distance from a to b along `axis`, which is one step across or down the page.
+pub fn Annotator.dimension(edit self, a: Point, b: Point, axis: Point, text: Str) {
+  size = text_size(text)
+  aside = axis.perpendicular()
+  var drafts = List<Draft>()
+  for step in -60..=60 {
+    level = a.mix(b, 0.5).dot(aside) + F64(step) * 2
+    (from, to) = (a + aside * (level - a.dot(aside)), b + aside * (level - b.dot(aside)))
+    if min(distance(a, from), distance(b, to)) < 4 { continue }
+
+    var lines = arrow(from.mix(to, 0.5), from) + arrow(from.mix(to, 0.5), to)
+    for (point, end) in [(a, from), (b, to)] {
+      outward = (end - point).normalize_or_zero()
+      lines.push(line(point + outward * 1.5, end + outward * 2))
+    }
+
+    // The lettering goes to either side of the line, or beyond either end of it.
+    beside = aside * size * 0.5 + aside
+    beyond = axis * size * 0.5 + axis * ((b - a).dot(axis).abs() / 2 + 1.5)
+    for offset in [beside, -beside, beyond, -beyond] {
+      drafts.push(Draft { lines: copy lines, box: box_around(from.mix(to, 0.5) + offset, size) })
+    }
+  }
+
+  @write(text, @settle(drafts), :center)
+}
