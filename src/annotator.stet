@@ -81,7 +81,8 @@ pub fn Annotator.avoid_shapes(edit self, shapes: [Convex], worth: Worth) {
 data Draft { lines: List<Stroke>, box: Rect }
 
 fn Annotator.harm(self, draft: Draft) -> F64 {
-  if not draft.box.corners().all(corner => @area.grown(-1).has(corner)) { return F64.infinity() }
+  points = draft.box.corners() + draft.lines.flat_map(stroke => stroke)
+  if not points.all(point => @area.grown(-1).has(point)) { return F64.infinity() }
 
   // A thin line can cross nearly anything, but a short one is easier to follow.
   crossings =
@@ -121,7 +122,7 @@ fn Annotator.write(edit self, text: Str, box: Rect, align: lettering.Align) {
 
 // Returns a line that ends in an arrowhead at `tip`.
 pub fn arrow(tail: Point, tip: Point) -> List<Stroke> {
-  back = (tail - tip).normalize_or_zero() * 3.2
+  back = (tail - tip).normalize_or_zero() * 3.6
   spread = back.perpendicular() * 0.2
   [line(tail, tip), closed([tip, tip + back + spread, tip + back - spread])]
 }
@@ -160,7 +161,10 @@ pub fn Annotator.call_out(edit self, number: Int?, text: Str, targets: [(Point, 
   }
 }
 
-// Dimensions the distance from a to b along `axis`, which is one step across or down the page.
+// Returns how far a box of this size extends from its center in a direction.
+fn reach(size: Point, direction: Point) -> F64 { size.dot(direction.abs()) / 2 }
+
+// Dimensions the distance from a to b along `axis`, which is a unit vector.
 pub fn Annotator.dimension(edit self, a: Point, b: Point, axis: Point, text: Str) {
   size = text_size(text)
   aside = axis.perpendicular()
@@ -177,8 +181,8 @@ pub fn Annotator.dimension(edit self, a: Point, b: Point, axis: Point, text: Str
     }
 
     // The lettering goes to either side of the line, or beyond either end of it.
-    beside = aside * size * 0.5 + aside
-    beyond = axis * size * 0.5 + axis * ((b - a).dot(axis).abs() / 2 + 1.5)
+    beside = aside * (reach(size, aside) + 1)
+    beyond = axis * (reach(size, axis) + distance(from, to) / 2 + 1.5)
     for offset in [beside, -beside, beyond, -beyond] {
       drafts.push(Draft { lines: copy lines, box: box_around(from.mix(to, 0.5) + offset, size) })
     }

@@ -18,7 +18,7 @@ Options is cli.Cli {
 fn main() -> u8 {
   options = cli.read<Options>("snowman") catch e { return cli.report(e) }
   seed = options.seed else Random.below(1_000_000)
-  drawing = svg.document(blueprint.draw(commute.plan(seed, options.weather)))
+  drawing = svg.document(blueprint.draw(seed, options.weather))
   io.save_or_print(options.out?.path(), add => add(drawing)) catch e {
     return io.report(1, "snowman: {e}")
   }

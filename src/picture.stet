@@ -62,14 +62,21 @@ fn ground(commute: Commute) -> List<Layer> {
   ]
 }
 
-pub fn draw(commute: Commute) -> List<Layer> {
+// `blanks` are left clear for lettering.
+pub fn draw(commute: Commute, blanks: [Convex]) -> List<Layer> {
   upright = standing(commute)
+  hidden = upright.covers + blanks
   var layers = ground(commute)
   for edit layer in layers {
-    layer.strokes = convex.inside(convex.outside(layer.strokes, upright.covers), [Convex.of(view)])
+    layer.strokes = convex.inside(convex.outside(layer.strokes, hidden), [Convex.of(view)])
   }
 
-  layers.push(Layer { name: "furniture", pen: :medium, strokes: upright.strokes })
+  layers.push(Layer {
+    name: "furniture",
+    pen: :medium,
+    strokes: convex.outside(upright.strokes, blanks),
+  })
+
   for at, visit in commute.visits {
     if at > 0 {
       layers.push(Layer { name: "trail-{at + 1}", pen: :bold, strokes: visit.trail })

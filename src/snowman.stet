@@ -31,8 +31,9 @@ pub data Pose {
   has_carrot: Bool = true,
 }
 
-// `spirals` is his body, and `prop` is the rest of the picture. `face` is on the paper.
-pub data Figure { spirals: List<Stroke>, prop: Prop, face: Point }
+// `spirals` is his body, and `prop` is the rest of the picture. `face` and `balls`, which has
+// each ball's center and radius, are on the paper.
+pub data Figure { spirals: List<Stroke>, prop: Prop, face: Point, balls: List<(Point, F64)> }
 
 // The center is in the prop's terms, with y up from the ground.
 data Ball { line: Int, center: Point, radii: Point }
@@ -197,5 +198,6 @@ pub fn draw(ledger: Ledger, pose: Pose) -> Figure {
   spirals = balls.map(
     ball => spiral(ball.line, pose.stance).map(point => prop.on_paper(ball.center + point))
   )
-  Figure { spirals, face: prop.on_paper(head.center), prop }
+  circles = balls.map(ball => (prop.on_paper(ball.center), ball.radii.x))
+  Figure { spirals, face: prop.on_paper(head.center), balls: circles, prop }
 }

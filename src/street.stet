@@ -3,13 +3,16 @@
 import random { Rng }
 import ./convex { Convex }
 import ./furniture
-import ./geometry { Rect, Stroke, circle, line, xy }
+import ./geometry { Point, Rect, Stroke, closed, line, xy }
 import ./props { Prop, backward }
 import ./scenes { Episode, Scene, Signs, Stop }
 import ./sun { Sun }
 
 // The part of the sheet that shows the street.
 pub const view = Rect { left: 10, top: 10, right: 584, bottom: 340 }
+
+// Millimetres of street to each millimetre of paper.
+pub const scale = 25.0
 
 const far_row = 110.0
 const far_kerb = 146.0
@@ -100,6 +103,9 @@ pub fn Street.shade(self, has_van_left: Bool) -> List<Convex> {
   @scenery.flat_map(prop => @sun.shadows(prop)) + @sun.shadows(van)
 }
 
+// A point on the crossing that runs from his door to the office.
+pub fn Street.zebra_crossing(self) -> Point { xy(from_crossing(@facing, 535), far_kerb + 43) }
+
 // The kerbs and whatever else lies flat on the ground.
 pub fn Street.markings(self) -> List<Stroke> {
   var strokes = List<Stroke>()
@@ -117,11 +123,22 @@ pub fn Street.markings(self) -> List<Stroke> {
   middle = (far_kerb + near_kerb) / 2 + 12
   for dash in 0..14 {
     left = view.left + 16 + 40 * F64(dash)
+    if (left + 10 - @zebra_crossing().x).abs() < 35 { continue }
     strokes.push(line(xy(left, middle), xy(left + 20, middle)))
   }
 
-  manhole = xy(from_crossing(@facing, 430), 176)
-  strokes + [circle(manhole, 7), circle(manhole, 5.6)]
+  (stripe, slant) = (xy(17, 0), backward * 4 / -backward.y)
+  for step in -4..=10 {
+    center = @zebra_crossing() + xy(0, 8 * F64(step))
+    strokes.push(closed([
+      center - stripe,
+      center + stripe,
+      center + stripe + slant,
+      center - stripe + slant,
+    ]))
+  }
+
+  strokes
 }
 
 test "a street has the same ends and the same van, and fits on the sheet" (seed: Int) {

@@ -1,0 +1,23 @@
+import ./commute { Weather }
+
+test "no lettering lies on the snowman, his trail or other lettering" (
+  seed: Int,
+  weather: Weather,
+) {
+  set_time_limit(120s)
+  walk = commute.plan(seed, weather)
+  var rng = random.new(seed)
+  blanks = annotate(walk, edit rng).blanks
+  expect convex.inside(walk.visits.flat_map(visit => visit.trail + visit.figure.spirals), blanks)
+    == []
+  for at, blank in blanks {
+    expect not blanks[..at].any(earlier => earlier.bounds.touches(blank.bounds))
+  }
+}
+
+test "a dimension gives the distance in the street, not on the paper" {
+  var measured = Annotator.new(view), expected = Annotator.new(view)
+  measure(edit measured, xy(150, 90), xy(100, 100), across, "HEAD LEADS BY")
+  expected.dimension(xy(150, 90), xy(100, 100), across, "HEAD LEADS BY 1250")
+  expect measured.letters == expected.letters
+}
