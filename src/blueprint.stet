@@ -3,8 +3,7 @@ import random
 import ./annotations
 import ./commute { Weather }
 import ./convex
-import ./geometry { closed, xy }
-import ./lettering
+import ./panels
 import ./picture
 import ./svg { Layer }
 
@@ -12,10 +11,11 @@ pub fn draw(seed: Int, forecast: Weather?) -> List<Layer> {
   walk = commute.plan(seed, forecast)
   var wording = random.stream(seed, 1)
   notes = annotations.annotate(walk, edit wording)
-  title = lettering.write("THE SNOWMAN UNRAVELS TO WORK", xy(578, 404), 6, :right)
+  paperwork = panels.draw(walk, seed, edit wording)
   picture.draw(walk, notes.blanks) + [
     Layer { name: "dimensions", pen: :fine, strokes: convex.outside(notes.lines, notes.blanks) },
-    Layer { name: "border", pen: :bold, strokes: [closed(svg.paper.grown(-10).corners())] },
-    Layer { name: "lettering", pen: :medium, strokes: notes.letters + title },
+    Layer { name: "rules", pen: :fine, strokes: paperwork.rules },
+    Layer { name: "border", pen: :bold, strokes: paperwork.bold },
+    Layer { name: "lettering", pen: :medium, strokes: notes.letters + paperwork.letters },
   ]
 }

@@ -8,8 +8,12 @@ import ./street { view }
 import ./sun { Sun }
 import ./svg { Layer }
 
-fn hatched(sun: Sun, shadows: [Convex], gap: F64) -> List<Stroke> {
-  sun.hatch(shadows, gap) + props.outline_of_all(shadows)
+pub fn shade_hatching(sun: Sun, shadows: [Convex]) -> List<Stroke> {
+  sun.hatch(shadows, 1.3) + props.outline_of_all(shadows)
+}
+
+pub fn lost_shade_hatching(sun: Sun, shadows: [Convex]) -> List<Stroke> {
+  dashed(sun.hatch(shadows, 2.2) + props.outline_of_all(shadows), 0.9)
 }
 
 fn standing(commute: Commute) -> Sketch {
@@ -47,8 +51,8 @@ fn ground(commute: Commute) -> List<Layer> {
 
   [
     Layer { name: "street", pen: :fine, strokes: street.markings() },
-    Layer { name: "shadows", pen: :fine, strokes: hatched(sun, shade, 1.3) },
-    Layer { name: "lost-shadow", pen: :fine, strokes: dashed(hatched(sun, lost_shade, 2.2), 0.9) },
+    Layer { name: "shadows", pen: :fine, strokes: shade_hatching(sun, shade) },
+    Layer { name: "lost-shadow", pen: :fine, strokes: lost_shade_hatching(sun, lost_shade) },
     Layer {
       name: "own-shadows",
       pen: :fine,
