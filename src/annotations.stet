@@ -26,7 +26,8 @@ fn measure_loss(edit notes: Annotator, litter: Litter, visit: Visit) {
     :hat => "HAT TO HEAD"
   }
 
-  axis = (visit.figure.face - litter.spot).normalize_or_zero()
+  apart = (visit.figure.face - litter.spot).abs()
+  axis = if apart.x > apart.y / 2 { across } else { down }
   measure(edit notes, litter.spot, visit.figure.face, axis, label, "/(SHOULD BE 0)")
 }
 
@@ -74,14 +75,19 @@ pub fn annotate(commute: Commute, edit rng: Rng) -> Annotator {
   }
 
   for item in commute.litter { measure_loss(edit notes, item, visits[item.loss.missed_at]) }
-  measure_height(edit notes, visits[0], visits[visits.size - 1])
 
-  for at, visit in visits {
+  // The last caption matters most, so it has first pick.
+  for turn in 0..visits.size {
+    at = (turn - 1).floor_mod(visits.size)
+    visit = visits[at]
     notes.call_out(at + 1, captions.choose(visit, edit rng), visit.figure.balls)
   }
 
+  measure_height(edit notes, visits[0], visits[visits.size - 1])
   notes.call_out(none, "VAN,/AS ASSUMED", [(street.parked_van.on_paper(xy(30, 40)), 1.0)])
   notes.call_out(none, "VAN,/AS IT TURNED OUT", [(street.leaving_van.on_paper(xy(44, 22)), 1.0)])
-  notes.call_out(none, "DIRECT ROUTE./NOT USED:/NO SHADE", [(street.zebra_crossing(), 1.0)])
+  notes.call_out(none, "DIRECT ROUTE./NOT USED:/NO SHADE", [
+    (street.zebra_crossing() - xy(0, 2), 17.0),
+  ])
   notes
 }

@@ -2,7 +2,7 @@
 // matter to write over each place, tries many positions, and takes the least harmful.
 import ./convex { Convex }
 import ./geometry {
-  Point, Rect, Stroke, circle, closed, distance, length, line, resample, steps_in, xy,
+  Point, Rect, Stroke, circle, closed, distance, ellipse, length, line, resample, steps_in, xy,
 }
 import ./lettering
 
@@ -15,7 +15,7 @@ const balloon_radius = 3.8
 pub table Worth | cost: F64 {
   ground        | 0.25
   furniture     | 6
-  leader        | 12
+  leader        | 80
   essential     | 1000
 }
 
@@ -100,6 +100,11 @@ fn Annotator.settle(edit self, drafts: [Draft]) -> Rect {
   best.box
 }
 
+// Returns strips to leave clear of hatching, so that the thin lines can be followed across it.
+pub fn Annotator.lanes(self) -> List<Convex> {
+  @lines.map(stroke => Convex.around(stroke.flat_map(point => ellipse(point, 0.7, 0.7))))
+}
+
 fn box_around(center: Point, size: Point) -> Rect {
   Rect.around([center - size / 2, center + size / 2])
 }
@@ -180,11 +185,17 @@ pub fn Annotator.dimension(edit self, a: Point, b: Point, axis: Point, text: Str
       lines.push(line(point + outward * 1.5, end + outward * 2))
     }
 
-    // The lettering goes to either side of the line, or beyond either end of it.
-    beside = aside * (reach(size, aside) + 1)
-    beyond = axis * (reach(size, axis) + distance(from, to) / 2 + 1.5)
-    for offset in [beside, -beside, beyond, -beyond] {
-      drafts.push(Draft { lines: copy lines, box: box_around(from.mix(to, 0.5) + offset, size) })
+    // The lettering goes to either side of the line, or failing that on a tail beyond one end.
+    middle = from.mix(to, 0.5)
+    for side in [aside, -aside] {
+      box = box_around(middle + side * (reach(size, side) + 1), size)
+      drafts.push(Draft { lines: copy lines, box })
+    }
+
+    for end in [from, to] {
+      onward = (end - middle).normalize_or_zero()
+      box = box_around(end + onward * (reach(size, onward) + 6), size)
+      drafts.push(Draft { lines: lines + [line(end, box.center())], box })
     }
   }
 

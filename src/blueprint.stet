@@ -12,8 +12,8 @@ pub fn draw(seed: Int, forecast: Weather?) -> List<Layer> {
   var wording = random.stream(seed, 1)
   notes = annotations.annotate(walk, edit wording)
   paperwork = panels.draw(walk, seed, edit wording)
-  picture.draw(walk, notes.blanks) + [
-    Layer { name: "dimensions", pen: :fine, strokes: convex.outside(notes.lines, notes.blanks) },
+  picture.draw(walk, notes.blanks, notes.lanes()) + [
+    Layer { name: "dimensions", pen: :medium, strokes: convex.outside(notes.lines, notes.blanks) },
     Layer { name: "rules", pen: :fine, strokes: paperwork.rules },
     Layer { name: "border", pen: :bold, strokes: paperwork.bold },
     Layer { name: "lettering", pen: :medium, strokes: notes.letters + paperwork.letters },

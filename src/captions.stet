@@ -12,7 +12,7 @@ table remarks(episode: Episode) -> Str {
   :van        => "WAITS BY VAN./VAN LOOKS/PERMANENT|WAITS BY VAN./HEARS ENGINE|WAITS BY VAN./THINGS ARE/GOING WELL"
   :kerb       => "REACHES OTHER/SIDE, ABRIDGED|CROSSING/COMPLETE|MAJORITY/REMAINS IN ROAD"
   :overtaking => "IS OVERTAKEN/BY OWN HEAD|HEAD GOES ON/TO THE MEETING|STOPS SHORT./HEAD DOES NOT"
-  :office     => "SOMETHING ARRIVES|SOMETHING SIGNS IN|SOMETHING APOLOGISES/FOR BEING LATE"
+  :office     => "SOMETHING ARRIVES|SOMETHING SIGNS IN|SOMETHING REPORTS"
   :tree       => "CONSIDERS WORKING/FROM TREE|RECOGNISES A/RELATIVE OF/HIS LEFT ARM"
   :hoarding   => "READS/HOARDING|IS NOT TIRED/OF WINTER"
   :giraffe    => "GIRAFFE/(EXISTING)|GIRAFFE NOT ON/ORIGINAL SURVEY"

@@ -146,7 +146,7 @@ fn scatter(lost: [Loss], legs: [Leg], visits: [Visit], covers: [Convex]) -> List
 // Returns none if this street doesn't make a good drawing.
 fn attempt(edit rng: Rng, weather: Weather) -> Commute? {
   street = streets.lay_out(edit rng)
-  lost = losses.choose(street.stops.size, edit rng)
+  lost = losses.choose(street.van_stop(), street.stops.size, edit rng)
   poses = losses.poses(street.stops, lost, edit rng)
   var legs = find_legs(street, poses, weather)
   hurrying = legs.sum(leg => leg.sum(stretch => stretch.light.melt()))

@@ -15,12 +15,12 @@ pub data Loss { item: Item, missed_at: Int }
 // A dropped item where it lies. `spot` is the point of it that a dimension is measured from.
 pub data Litter { loss: Loss, prop: Prop, spot: Point }
 
-// The carrot always goes, though he keeps it for a few stops. The hat usually stays.
-pub fn choose(stop_count: Int, edit rng: Rng) -> List<Loss> {
-  var losses: List<Loss> = [Loss { item: :carrot, missed_at: rng.between(3, stop_count - 2) }]
-  if rng.chance(0.2) {
-    losses.push(Loss { item: :hat, missed_at: stop_count - rng.between(2, 3) })
-  }
+// The carrot always goes, in the road or on the near pavement. There'd be no room to dimension it
+// on the far pavement, or on the two legs beside his runaway head. The hat usually stays.
+pub fn choose(van_stop: Int, stop_count: Int, edit rng: Rng) -> List<Loss> {
+  missed_at = van_stop + scenes.pick(edit rng, [0, 1, 1, 4])
+  var losses: List<Loss> = [Loss { item: :carrot, missed_at }]
+  if rng.chance(0.2) { losses.push(Loss { item: :hat, missed_at: stop_count - 2 }) }
 
   losses
 }
@@ -38,34 +38,42 @@ pub fn poses(stops: [Stop], losses: [Loss], edit rng: Rng) -> List<Pose> {
       stance: if is_muddled { :misassembled } else { stop.episode.stance },
       headgear: if gone.has(:hat) { hatless } else { :hat },
       has_carrot: not gone.has(:carrot),
+      head_start: 36 + 14 * rng.float(),
     })
   }
 
   poses
 }
 
-fn lying(loss: Loss, foot: Point) -> Litter {
+fn lying(loss: Loss, foot: Point, has_pigeon: Bool) -> Litter {
   var prop = Prop { foot }
   match loss.item {
     :carrot => snowman.add_carrot(edit prop, xy(-5, 1.7), -0.15)
     :hat => snowman.add_hat(edit prop, xy(0, 13), pi)
   }
 
-  Litter { loss, spot: prop.bounds().center(), prop }
+  spot = prop.bounds().center()
+  if has_pigeon { snowman.add_pigeon(edit prop, xy(-14, 0)) }
+  Litter { loss, spot, prop }
+}
+
+fn has_room(litter: Litter, obstacles: [Convex], trails: [Stroke]) -> Bool {
+  room = litter.prop.bounds().grown(1.5)
+  not obstacles.any(obstacle => obstacle.bounds.touches(room))
+    and not trails.any(trail => trail.any(drip => room.has(drip)))
 }
 
 // Drops the item beside `route`, as near to its middle as there's room. Returns none if everywhere
-// is taken by an obstacle or a trail.
+// is taken by an obstacle or a trail. A carrot attracts a pigeon, if that fits too.
 pub fn drop(loss: Loss, route: [Point], obstacles: [Convex], trails: [Stroke]) -> Litter? {
   course = resample(route, steps_in(length(route), 4))
   middle = course[course.size / 2]
-  for point in course.sorted_by(point => distance(point, middle)) {
-    for offset in [10.0, -6.0, 14.0, -10.0, 20.0, -16.0] {
-      litter = lying(loss, point + xy(0, offset))
-      room = litter.prop.bounds().grown(1.5)
-      is_taken = not convex.inside([geometry.closed(room.corners())], obstacles).is_empty()
-        or trails.any(trail => trail.any(drip => room.has(drip)))
-      if not is_taken { return litter }
+  for has_pigeon in [loss.item is :carrot, false] {
+    for point in course.sorted_by(point => distance(point, middle)) {
+      for offset in [xy(0, 10), xy(0, -6), xy(0, 17), xy(0, -12), xy(-12, 0), xy(28, 0)] {
+        litter = lying(loss, point + offset, has_pigeon)
+        if has_room(litter, obstacles, trails) { return litter }
+      }
     }
   }
 
@@ -77,7 +85,7 @@ test "what's dropped is never worn again, and he never arrives bare-headed" (see
   stops = [scenes.Episode.home, :lamppost, :ladder, :van, :kerb, :overtaking, :dog, :office].map(
     episode => Stop { episode, feet: xy(0, 0), facing: 1 }
   )
-  looks = poses(stops, choose(stops.size, edit rng), edit rng)
+  looks = poses(stops, choose(3, stops.size, edit rng), edit rng)
   expect looks[0].has_carrot and looks[0].headgear == :hat
   expect not looks[7].has_carrot and looks[7].headgear != :nothing
   for at in 1..looks.size {
@@ -94,4 +102,11 @@ test "a carrot isn't dropped on the trail, or where there's no room" {
 
   everywhere = Convex.around(geometry.ellipse(xy(20, 0), 90, 90))
   expect drop(loss, route, [everywhere], []) is none
+}
+
+test "nothing is dropped on top of something smaller, such as his head" {
+  loss = Loss { item: :carrot, missed_at: 1 }
+  head = Convex.around(geometry.ellipse(xy(14, 6), 3, 3))
+  litter = drop(loss, [xy(0, 0), xy(40, 0)], [head], []) else panic("there's room")
+  expect not litter.prop.bounds().touches(head.bounds)
 }

@@ -66,10 +66,10 @@ fn ground(commute: Commute) -> List<Layer> {
   ]
 }
 
-// `blanks` are left clear for lettering.
-pub fn draw(commute: Commute, blanks: [Convex]) -> List<Layer> {
+// `blanks` are left wholly clear for annotations, and `lanes` are left clear on the ground.
+pub fn draw(commute: Commute, blanks: [Convex], lanes: [Convex]) -> List<Layer> {
   upright = standing(commute)
-  hidden = upright.covers + blanks
+  hidden = upright.covers + blanks + lanes
   var layers = ground(commute)
   for edit layer in layers {
     layer.strokes = convex.inside(convex.outside(layer.strokes, hidden), [Convex.of(view)])

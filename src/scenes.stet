@@ -19,7 +19,7 @@ pub table Episode | title: Str   | stance: Stance | shelter: (F64, F64) {
   tree            | "TREE"       | :standing      | (10, 64)
   hoarding        | "HOARDING"   | :alarmed       | (26, 62)
   giraffe         | "GIRAFFE"    | :standing      | (17, 45)
-  glass           | "GLASS"      | :standing      | (0, 30)
+  glass           | "GLASS"      | :standing      | (-12, 30)
   balloons        | "BALLOONS"   | :standing      | (7, 72)
   phone_box       | "TELEPHONE"  | :standing      | (10, 58)
   pillar_box      | "PILLAR BOX" | :flattened     | (7, 36)
@@ -40,6 +40,8 @@ pub table dithering(episode: Episode) -> Int {
 // Tall things go on the far pavement, since on the near one they would hide the road.
 pub const tall_extras: List<Episode> = [:tree, :hoarding, :giraffe, :glass, :balloons, :phone_box]
 pub const low_extras: List<Episode> = [:pillar_box, :dog, :parasol, :newspaper, :salt_bin, :hedge]
+
+pub fn is_extra(episode: Episode) -> Bool { tall_extras.has(episode) or low_extras.has(episode) }
 
 // `approach` and `exit` are points that he has to pass, straight before and after the stop.
 pub data Stop {

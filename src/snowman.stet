@@ -8,9 +8,6 @@ import ./props { Prop, points }
 // The gap between one turn of a spiral and the next.
 const pitch = 0.8
 
-// How far his head gets ahead of the rest, center to center.
-const head_start = 50.0
-
 // `lean` is in radians. `width` and `height` stretch each ball, without changing its line.
 pub table Stance | lean: F64 | width: F64 | height: F64 {
   standing       | 0         | 1          | 1
@@ -29,6 +26,7 @@ pub data Pose {
   stance: Stance = :standing,
   headgear: Headgear = :hat,
   has_carrot: Bool = true,
+  head_start: F64 = 50,  // how far ahead his head is, if he's overtaken
 }
 
 // `spirals` is his body, and `prop` is the rest of the picture. `face` and `balls`, which has
@@ -72,10 +70,11 @@ fn stack(lines: [Int], stance: Stance) -> List<Ball> {
 }
 
 // Returns the balls, and which of them is the head.
-fn arrange(ledger: Ledger, stance: Stance) -> (List<Ball>, Ball) {
+fn arrange(ledger: Ledger, pose: Pose) -> (List<Ball>, Ball) {
+  stance = pose.stance
   if stance is :overtaken {
     rolling = stack([ledger.head], stance)[0]
-    head = Ball { ..rolling, center: rolling.center + xy(head_start, 0) }
+    head = Ball { ..rolling, center: rolling.center + xy(pose.head_start, 0) }
     return (stack([ledger.base, ledger.middle], stance) + [head], head)
   }
 
@@ -160,7 +159,7 @@ fn add_motion_lines(edit prop: Prop, ball: Ball) {
 }
 
 pub fn draw(ledger: Ledger, pose: Pose) -> Figure {
-  (balls, head) = arrange(ledger, pose.stance)
+  (balls, head) = arrange(ledger, pose)
   var prop = Prop { foot: pose.feet, facing: pose.facing }
 
   chest = balls[(balls.size - 1) / 2]

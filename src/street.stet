@@ -42,11 +42,17 @@ fn extent(scene: Scene) -> Rect {
   Rect.around(scene.prop.sketch.covers.flat_map(cover => cover.corners) + figure)
 }
 
-// Spreads the episodes evenly across the whole sheet, in the direction that he's walking.
+// Spreads the episodes evenly across the whole sheet, in the direction that he's walking. If they
+// would overlap, the first of the extras is left out.
 fn row(episodes: [Episode], y: F64, facing: F64, sun: Sun, signs: Signs) -> List<Scene> {
   margin = 9.0
   extents = episodes.map(episode => extent(scenes.stage(episode, xy(0, y), facing, sun, signs)))
   gap = (view.width() - 2 * margin - extents.sum(room => room.width())) / F64(episodes.size - 1)
+  if gap < 0 {
+    extra = episodes.first_where(scenes.is_extra) else panic("the main episodes fit in a row")
+    return row(episodes.filter(episode => episode != extra), y, facing, sun, signs)
+  }
+
   var staged = List<Scene>(), reached = from_crossing(-facing, margin)
   for at, room in extents {
     x = reached - if facing > 0 { room.left } else { room.right }
@@ -141,7 +147,9 @@ pub fn Street.markings(self) -> List<Stroke> {
   strokes
 }
 
-test "a street has the same ends and the same van, and fits on the sheet" (seed: Int) {
+test "a street has every main episode, and its furniture fits on the sheet without overlapping" (
+  seed: Int,
+) {
   var rng = random.new(seed)
   street = lay_out(edit rng)
   episodes = street.stops.map(stop => stop.episode)
@@ -150,4 +158,7 @@ test "a street has the same ends and the same van, and fits on the sheet" (seed:
   for prop in street.all_props() {
     expect prop.sketch.strokes.all(stroke => stroke.all(point => view.has(point)))
   }
+
+  rooms = street.scenery.filter(prop => not prop.solids.is_empty()).map(prop => prop.bounds())
+  for at, room in rooms { expect not rooms[..at].any(earlier => earlier.touches(room)) }
 }
