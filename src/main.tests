@@ -20,3 +20,28 @@ test "a drawing that can't be saved is reported" with scenarios {
     }
   })
 }
+
+test "the seed and the weather each change the drawing, and nothing else does" with scenarios {
+  with_tool(() => {
+    drawing = run_command("--seed 7 --weather mild").stdout
+    expect run_command("-w mild -s 7").stdout == drawing
+    expect run_command("--seed 8 --weather mild").stdout != drawing
+    expect run_command("--seed 7 --weather brisk").stdout != drawing
+  })
+}
+
+test "without a seed, it draws a new walk each time" with scenarios {
+  with_tool(() => {
+    (first, second) = (run_command(""), run_command(""))
+    expect first.exit_code == 0 and second.exit_code == 0 and first.stdout != second.stdout
+  })
+}
+
+test "a bad option is refused, and nothing is drawn" with scenarios {
+  with_tool(() => {
+    for options in ["--weather drizzle", "--seed carrot", "--seed 9223372036854775808"] {
+      outcome = run_command(options)
+      expect outcome.exit_code == 2 and outcome.stdout == "" and outcome.stderr.contains("snowman")
+    }
+  })
+}

@@ -1,0 +1,101 @@
+#!/usr/bin/env python3
+"""Checks the rules on finished SVG files, with nothing but a ruler.
+
+Takes the number of seeds to try, which defaults to a few, and runs the program in $PROGRAM.
+"""
+import math
+import os
+import re
+import subprocess
+import sys
+from collections import defaultdict
+from xml.etree import ElementTree
+
+SVG = "{http://www.w3.org/2000/svg}"
+NUMBER = r"-?\d+(?:\.\d+)?"
+
+
+def read_layers(text):
+    """Returns each layer's strokes, and refuses anything that isn't a plain pen stroke."""
+    root = ElementTree.fromstring(text)
+    assert root.tag == SVG + "svg" and root.get("fill") == "none"
+    layers = {}
+    for group in root:
+        assert group.tag == SVG + "g" and set(group.attrib) == {"id", "stroke-width"}
+        assert group.get("id") not in layers
+        strokes = layers[group.get("id")] = []
+        for path in group:
+            assert path.tag == SVG + "path" and set(path.attrib) == {"d"} and len(path) == 0
+            assert re.fullmatch(f"M{NUMBER} {NUMBER}(?:L{NUMBER} {NUMBER})+", path.get("d"))
+            stroke = [tuple(map(float, pair.split())) for pair in path.get("d")[1:].split("L")]
+            assert all(10 <= x <= 584 and 10 <= y <= 410 for x, y in stroke), "outside the border"
+            strokes.append(stroke)
+    return layers
+
+
+def segments(strokes):
+    return [pair for stroke in strokes for pair in zip(stroke, stroke[1:])]
+
+
+def ink(strokes):
+    return sum(math.dist(a, b) for a, b in segments(strokes))
+
+
+def check_line_is_kept(layers):
+    stops = sum(name.startswith("body-") for name in layers)
+    assert stops >= 9 and len(layers["body-1"]) == 3
+    at_home, trail = ink(layers["body-1"]), 0
+    assert abs(at_home - 2000) < 0.2
+    for stop in range(2, stops + 1):
+        trail += ink(layers[f"trail-{stop}"])
+        body = ink(layers[f"body-{stop}"])
+        assert abs(body + trail - at_home) < 0.2, f"stop {stop} has {body} + {trail}"
+        assert body > 20, "nothing arrives"
+
+
+def offset(point, a, b):
+    """Returns how far the point is to one side of the line through a and b."""
+    return ((b[0] - a[0]) * (point[1] - a[1]) - (b[1] - a[1]) * (point[0] - a[0])) / math.dist(a, b)
+
+
+def straddles(one, other):
+    # A trail ends on the edge of a shadow, so touching, to within rounding, isn't crossing.
+    sides = [offset(point, *other) for point in one]
+    return min(sides) < -0.005 and max(sides) > 0.005
+
+
+def squares(a, b):
+    xs, ys = (sorted([int(a[axis] // 4), int(b[axis] // 4)]) for axis in (0, 1))
+    return [(x, y) for x in range(xs[0], xs[1] + 1) for y in range(ys[0], ys[1] + 1)]
+
+
+def check_trail_is_in_the_sun(layers):
+    hatching = defaultdict(list)
+    for segment in segments(layers["shadows"]):
+        if segment[0] != segment[1]:
+            for square in squares(*segment):
+                hatching[square].append(segment)
+    assert len(hatching) > 300, "there are hardly any shadows"
+
+    trails = [stroke for name in layers if name.startswith("trail-") for stroke in layers[name]]
+    for drip in segments(trails):
+        for square in squares(*drip):
+            for hatch in hatching[square]:
+                assert not (straddles(drip, hatch) and straddles(hatch, drip)), f"shade at {drip}"
+
+
+def main():
+    count = int(sys.argv[1]) if len(sys.argv) > 1 else 6
+    for seed in [-(2**63), 2**63 - 1, *range(count)]:
+        weather = ["brisk", "mild", "scorching"][seed % 3]
+        command = [os.environ["PROGRAM"], f"--seed={seed}", f"--weather={weather}"]
+        try:
+            layers = read_layers(subprocess.run(command, check=True, stdout=subprocess.PIPE).stdout)
+            check_line_is_kept(layers)
+            check_trail_is_in_the_sun(layers)
+        except AssertionError:
+            print("in the drawing from", *command[1:])
+            raise
+
+
+main()
