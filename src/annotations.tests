@@ -1,10 +1,6 @@
 import ./commute { Weather }
 
-test "no lettering lies on the snowman, his trail or other lettering" (
-  seed: Int,
-  weather: Weather,
-) {
-  set_time_limit(120s)
+fn expect_clear_lettering(seed: Int, weather: Weather) {
   walk = commute.plan(seed, weather)
   var rng = random.new(seed)
   blanks = annotate(walk, edit rng).blanks
@@ -13,6 +9,20 @@ test "no lettering lies on the snowman, his trail or other lettering" (
   for at, blank in blanks {
     expect not blanks[..at].any(earlier => earlier.bounds.touches(blank.bounds))
   }
+}
+
+test "no lettering lies on the snowman, his trail or other lettering" (
+  seed: Int,
+  weather: Weather,
+) {
+  set_time_limit(120s)
+  expect_clear_lettering(seed, weather)
+}
+
+test "lettering keeps clear where the scribble leaves no room nearby" {
+  (seed, weather) =
+    each((1020, Weather.brisk), (1171, Weather.mild), (1255, Weather.brisk), (1754, Weather.mild))
+  expect_clear_lettering(seed, weather)
 }
 
 test "a dimension gives the distance in the street, not on the paper" {

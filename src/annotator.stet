@@ -11,7 +11,7 @@ const text_height = 3.3
 const line_height = 5.0
 const balloon_radius = 3.8
 
-// The cost of writing over one cell.
+// The cost of writing over one cell. What's essential is never written over.
 pub table Worth | cost: F64 {
   ground        | 0.25
   furniture     | 6
@@ -80,19 +80,59 @@ pub fn Annotator.avoid_shapes(edit self, shapes: [Convex], worth: Worth) {
 // One way to draw an annotation: its thin lines, and the box that its lettering would take.
 data Draft { lines: List<Stroke>, box: Rect }
 
-fn Annotator.harm(self, draft: Draft) -> F64 {
-  points = draft.box.corners() + draft.lines.flat_map(stroke => stroke)
-  if not points.all(point => @area.grown(-1).has(point)) { return F64.infinity() }
-
-  // A thin line can cross nearly anything, but a short one is easier to follow.
-  crossings =
-    draft.lines.sum(stroke => @cells_along(stroke).sum(cell => 1 + min(@costs[cell], 30) / 4))
-  @cells_in(draft.box).sum(cell => @costs[cell]) + crossings
+// A thin line can cross nearly anything, but a short one is easier to follow. Returns none if a
+// line leaves the sheet.
+fn Annotator.line_harm(self, lines: [Stroke]) -> F64? {
+  if not lines.all(stroke => stroke.all(point => @area.grown(-1).has(point))) { return none }
+  lines.sum(stroke => @cells_along(stroke).sum(cell => 1 + min(@costs[cell], 30) / 4))
 }
 
-// Draws the lines of the least harmful draft, and returns its box.
-fn Annotator.settle(edit self, drafts: [Draft]) -> Rect {
-  best = drafts.min_by(draft => @harm(draft)) else panic("there's always a draft")
+// Returns none if the draft won't do at any price.
+fn Annotator.harm(self, draft: Draft) -> F64? {
+  if not draft.box.corners().all(corner => @area.grown(-1).has(corner)) { return none }
+
+  // The margin takes in any cell whose corner a stroke cuts without being sampled there.
+  cells = @cells_in(draft.box.grown(cell_size / 2))
+  if cells.any(cell => @costs[cell] == Worth.essential.cost) { return none }
+  cells.sum(cell => @costs[cell]) + try @line_harm(draft.lines)
+}
+
+fn Annotator.least_harmful(self, drafts: [Draft]) -> Draft? {
+  at = try drafts.find_min_by(draft => @harm(draft) else F64.infinity())
+  if @harm(drafts[at]) is none { none } else { drafts[at] }
+}
+
+// Returns boxes of this size on a grid around the targets, each with a leader to the nearest one.
+fn leader_drafts(size: Point, targets: [(Point, F64)], spacing: F64) -> List<Draft> {
+  var drafts = List<Draft>()
+  for across in -32..=32 {
+    for down in -30..=30 {
+      box = box_around(targets[0].0 + xy(F64(across), F64(down)) * spacing, size)
+      leaders = targets.map(((center, radius)) => {
+        tail = center.max(xy(box.left, box.top)).min(xy(box.right, box.bottom))
+        tip = center + (tail - center).normalize_or_zero() * radius
+        (tail, tip, distance(tail, center) - radius)
+      })
+
+      (tail, tip, gap) = leaders.min_by(leader => leader.2) else panic("there's a target")
+      if gap > 5 { drafts.push(Draft { lines: arrow(tail, tip), box }) }
+    }
+  }
+
+  drafts
+}
+
+// Finds room near the targets, or failing that, farther off.
+fn Annotator.on_a_leader(self, size: Point, targets: [(Point, F64)]) -> Draft {
+  for spacing in [3.0, 7.0, 18.0] {
+    if @least_harmful(leader_drafts(size, targets, spacing)) is some(draft) { return draft }
+  }
+
+  panic("the sheet has room somewhere")
+}
+
+// Draws the draft's lines, and returns its box, which is now taken.
+fn Annotator.settle(edit self, best: Draft) -> Rect {
   @lines.extend(best.lines)
   @avoid(best.lines, :leader)
   @blanks.push(Convex.of(best.box))
@@ -139,25 +179,7 @@ pub fn Annotator.call_out(edit self, number: Int?, text: Str, targets: [(Point, 
 
   indent: F64 = if number is none { 0 } else { 2 * balloon_radius + 1.5 }
   size = text_size(text).max(xy(0, indent)) + xy(indent, 0)
-  var drafts = List<Draft>()
-  for across in -32..=32 {
-    for down in -30..=30 {
-      box = box_around(targets[0].0 + xy(F64(across), F64(down)) * 3, size)
-      leaders = targets.map(((center, radius)) => {
-        tail = center.max(xy(box.left, box.top)).min(xy(box.right, box.bottom))
-        (
-          tail,
-          center + (tail - center).normalize_or_zero() * radius,
-          distance(tail, center) - radius,
-        )
-      })
-
-      (tail, tip, gap) = leaders.min_by(leader => leader.2) else panic("there's a target")
-      if gap > 5 { drafts.push(Draft { lines: arrow(tail, tip), box }) }
-    }
-  }
-
-  box = @settle(drafts)
+  box = @settle(@on_a_leader(size, targets))
   @write(text, Rect { ..box, left: box.left + indent }, :left)
   if number is some(n) {
     center = xy(box.left + balloon_radius + 0.5, box.center().y)
@@ -168,6 +190,14 @@ pub fn Annotator.call_out(edit self, number: Int?, text: Str, targets: [(Point, 
 
 // Returns how far a box of this size extends from its center in a direction.
 fn reach(size: Point, direction: Point) -> F64 { size.dot(direction.abs()) / 2 }
+
+// With no room to letter a dimension beside its arrows, a leader points to where they meet.
+fn Annotator.lettered_apart(self, drafts: [Draft], size: Point) -> Draft {
+  plainest = drafts.min_by(draft => @line_harm(draft.lines) else F64.infinity())
+  lines = (plainest else panic("a dimension has drafts")).lines
+  note = @on_a_leader(size, [(lines[0][0], 0.0)])
+  Draft { lines: lines + note.lines, box: note.box }
+}
 
 // Dimensions the distance from a to b along `axis`, which is a unit vector.
 pub fn Annotator.dimension(edit self, a: Point, b: Point, axis: Point, text: Str) {
@@ -199,5 +229,6 @@ pub fn Annotator.dimension(edit self, a: Point, b: Point, axis: Point, text: Str
     }
   }
 
-  @write(text, @settle(drafts), :center)
+  best = @least_harmful(drafts) else @lettered_apart(drafts, size)
+  @write(text, @settle(best), :center)
 }

@@ -10,7 +10,7 @@ table remarks(episode: Episode) -> Str {
   :lamppost   => "BREATHES IN|IMPERSONATES/LAMPPOST|FITS, WITHIN/TOLERANCE"
   :ladder     => "LADDER PROVES/MOSTLY HOLES|RISKS BAD LUCK./RECEIVES IT|KEEPS IN STEP/WITH RUNG"
   :van        => "WAITS BY VAN./VAN LOOKS/PERMANENT|WAITS BY VAN./HEARS ENGINE|WAITS BY VAN./THINGS ARE/GOING WELL"
-  :kerb       => "REACHES OTHER/SIDE, ABRIDGED|CROSSING/COMPLETE|MAJORITY/REMAINS IN ROAD"
+  :kerb       => "ACROSS,/ABRIDGED|CROSSING/COMPLETE|MAJORITY/REMAINS/IN ROAD"
   :overtaking => "IS OVERTAKEN/BY OWN HEAD|HEAD GOES ON/TO THE MEETING|STOPS SHORT./HEAD DOES NOT"
   :office     => "SOMETHING ARRIVES|SOMETHING SIGNS IN|SOMETHING REPORTS"
   :tree       => "CONSIDERS WORKING/FROM TREE|RECOGNISES A/RELATIVE OF/HIS LEFT ARM"

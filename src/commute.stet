@@ -109,14 +109,7 @@ fn add_mishaps(edit legs: List<Leg>, stops: [Stop], extra: Int) -> Bool {
 }
 
 // Returns false if the trail can't be laid where all of it would show.
-fn lay_trail(
-  edit visit: Visit,
-  leg: Leg,
-  covers: [Convex],
-  shadows: [Convex],
-  edit rng: Rng,
-) -> Bool {
-  obstacles = covers + shadows
+fn lay_trail(edit visit: Visit, leg: Leg, obstacles: [Convex], edit rng: Rng) -> Bool {
   for stretch in leg {
     match stretch.light {
       :shade => visit.shaded_route.push(stretch.path)
@@ -163,11 +156,13 @@ fn attempt(edit rng: Rng, weather: Weather) -> Commute? {
   }
 
   covers = fixed_obstacles(street) + visits.flat_map(visit => visit.figure.prop.sketch.covers)
+
+  // The departing van's shadow is hatched on the same sheet, so he keeps out of it all along.
+  after_van = covers + street.shade(true)
+  before_van = after_van + street.sun.shadows(street.parked_van)
   for at, leg in legs {
-    // The departing van's shadow is hatched on the same sheet, so he keeps out of it all along.
-    var shadows = street.shade(true)
-    if at < street.van_stop() { shadows.extend(street.sun.shadows(street.parked_van)) }
-    if not lay_trail(edit visits[at + 1], leg, covers, shadows, edit rng) { return none }
+    obstacles = if at < street.van_stop() { before_van[..] } else { after_van[..] }
+    if not lay_trail(edit visits[at + 1], leg, obstacles, edit rng) { return none }
   }
 
   Commute { street, weather, litter: try scatter(lost, legs, visits, covers), visits }
