@@ -14,3 +14,16 @@
 4. A plotter can draw all of it: nothing but unfilled strokes, lettering included, all on the paper.
 5. Something arrives.
 6. The same seed and weather give the same drawing.
+
+## Other rules
+- Every walk has the lamppost, the ladder, the van, the runaway head and the dropped carrot. The other
+  shelters are drawn from a catalogue. About one walk in five loses the hat and arrives under a pigeon.
+- Only the three spirals are his line. His hat, coal, twigs, carrot and briefcase aren't counted.
+- He doesn't melt on a sunny stretch that stays within 0.6 mm of a shadow, since no trail would fit.
+- In shade he leaves no trail, and his route is a dashed line that isn't counted.
+- The van is drawn twice. Its shadow where it was parked is dashed, and stops sheltering him when it
+  leaves, so the scribble may cross it.
+- He casts a shadow only when he's in the sun. Neither that nor the shadow of something that he dropped
+  is any shelter, so the trail may cross those too.
+- Lettering never lies on his spirals or his trail, though a dimension line or a leader may cross them.
+- Dimensions are in millimetres of street, at 1:25. The schedule is in millimetres of ink.
