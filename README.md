@@ -7,7 +7,7 @@ trail behind him, so you can measure both off the drawing and they'll add up.
     stet release -o out/snowman                    # build it
     out/snowman > walk.svg                         # a new walk each time
     out/snowman --seed 9 --out walk.svg            # this walk, every time
-    out/snowman --seed 7 --weather scorching --out hat.svg
+    out/snowman --seed 7 --weather scorching --out pigeon.svg
 
 The seed picks the street, the sun and the mishaps, and is printed in the title block. The weather is
 `brisk`, `mild` or `scorching`, and about a fifth, a tenth or a fortieth of him arrives. Without

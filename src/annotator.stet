@@ -204,7 +204,9 @@ pub fn Annotator.dimension(edit self, a: Point, b: Point, axis: Point, text: Str
   size = text_size(text)
   aside = axis.perpendicular()
   var drafts = List<Draft>()
-  for step in -60..=60 {
+
+  // Any farther off, and it would seem to be measuring something else.
+  for step in -20..=20 {
     level = a.mix(b, 0.5).dot(aside) + F64(step) * 2
     (from, to) = (a + aside * (level - a.dot(aside)), b + aside * (level - b.dot(aside)))
     if min(distance(a, from), distance(b, to)) < 4 { continue }

@@ -25,3 +25,12 @@ test "a dimension's arrows end level with what it measures" {
   (first, second) = (annotator.lines[0][1], annotator.lines[2][1])
   expect first.x == 100 and second.x == 160 and first.y == second.y
 }
+
+test "a dimension stays near what it measures, even if its lettering can't" {
+  var annotator = Annotator.new(sheet)
+  crowd = box_around(xy(150, 100), xy(150, 120))
+  annotator.avoid_shapes([Convex.of(crowd)], :essential)
+  annotator.dimension(xy(150, 95), xy(150, 105), xy(0, 1), "250")
+  expect (annotator.lines[0][1].x - 150).abs() <= 40
+  expect not annotator.blanks[0].bounds.touches(crowd)
+}
