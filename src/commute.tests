@@ -1,3 +1,4 @@
+import ./daylight { is_shaded }
 import ./geometry { distance }
 
 fn ink(strokes: [Stroke]) -> F64 { strokes.sum(stroke => length(stroke)) }
@@ -13,20 +14,28 @@ fn expect_line_is_kept(commute: Commute) {
 
 // Looks at every point, and doesn't use the clipping that the code relies on.
 fn expect_melting_only_in_sun(commute: Commute) {
-  var has_van_left = false
-  for visit in commute.visits {
-    shade = commute.street.shade(has_van_left)
+  for at, visit in commute.visits {
+    shade = daylight.shadows(daylight.shelters(commute, at), commute.street.sun.reach)
     for stroke in visit.trail {
-      expect stroke[1..stroke.size - 1].all(point => not shade.any(shadow => shadow.has(point)))
+      expect stroke[1..stroke.size - 1].all(point => not is_shaded(point, shade))
     }
 
     // He gets nowhere in the sun for nothing.
     for stroke in visit.shaded_route {
       expect stroke.all(point => convex.clearance(point, shade, 5) < 0.75)
     }
-
-    if visit.stop.episode is :van { has_van_left = true }
   }
+}
+
+// He reaches the van dry, and starts to melt on the very spot where he waited.
+fn expect_van_to_let_him_down(commute: Commute) {
+  street = commute.street
+  at = commute.visits.find_where(visit => visit.stop.episode is :van) else panic("there's a van")
+  (waiting, crossed) = (commute.visits[at], commute.visits[at + 1])
+  feet = waiting.stop.feet
+  expect is_shaded(feet, daylight.shadows([street.parked_van], street.sun.reach))
+  expect waiting.shaded_route.any(stroke => distance(stroke[stroke.size - 1], feet) < 0.01)
+  expect crossed.trail.any(stroke => distance(stroke[0], feet) < 0.01)
 }
 
 fn expect_unbroken_route(commute: Commute) {
@@ -66,6 +75,7 @@ test "every walk keeps the rules" (seed: Int, weather: Weather) {
   commute = plan(seed, weather)
   expect_line_is_kept(commute)
   expect_melting_only_in_sun(commute)
+  expect_van_to_let_him_down(commute)
   expect_unbroken_route(commute)
   expect_trail_in_plain_view(commute)
   expect_disaster(commute)

@@ -41,8 +41,12 @@ def ink(strokes):
     return sum(math.dist(a, b) for a, b in segments(strokes))
 
 
+def count_stops(layers):
+    return sum(name.startswith("body-") for name in layers)
+
+
 def check_line_is_kept(layers):
-    stops = sum(name.startswith("body-") for name in layers)
+    stops = count_stops(layers)
     assert stops >= 9 and len(layers["body-1"]) == 3
     at_home, trail = ink(layers["body-1"]), 0
     assert abs(at_home - 2000) < 0.2
@@ -69,19 +73,47 @@ def squares(a, b):
     return [(x, y) for x in range(xs[0], xs[1] + 1) for y in range(ys[0], ys[1] + 1)]
 
 
-def check_trail_is_in_the_sun(layers):
-    hatching = defaultdict(list)
-    for segment in segments(layers["shadows"]):
-        if segment[0] != segment[1]:
-            for square in squares(*segment):
-                hatching[square].append(segment)
-    assert len(hatching) > 300, "there are hardly any shadows"
+def crossings(strokes, hatching):
+    """Returns the segments of the strokes that cross the hatching."""
+    nearby = defaultdict(list)
+    for hatch in segments(hatching):
+        if hatch[0] != hatch[1]:
+            for square in squares(*hatch):
+                nearby[square].append(hatch)
+    return [
+        drip
+        for drip in segments(strokes)
+        for square in squares(*drip)
+        for hatch in nearby[square]
+        if straddles(drip, hatch) and straddles(hatch, drip)
+    ]
 
-    trails = [stroke for name in layers if name.startswith("trail-") for stroke in layers[name]]
-    for drip in segments(trails):
-        for square in squares(*drip):
-            for hatch in hatching[square]:
-                assert not (straddles(drip, hatch) and straddles(hatch, drip)), f"shade at {drip}"
+
+def trail_to(layers, last_stop):
+    return [stroke for stop in range(2, last_stop + 1) for stroke in layers[f"trail-{stop}"]]
+
+
+def check_trail_is_in_the_sun(layers):
+    shaded = {square for hatch in segments(layers["shadows"]) for square in squares(*hatch)}
+    assert len(shaded) > 300, "there are hardly any shadows"
+    wet = crossings(trail_to(layers, count_stops(layers)), layers["shadows"])
+    assert not wet, f"shade at {wet[0]}"
+
+
+def check_van_shelters_him_until_it_leaves(layers):
+    xs, ys = zip(*(point for stroke in layers["lost-shadow"] for point in stroke))
+
+    # His lowest spiral starts at his feet.
+    feet = {stop: layers[f"body-{stop}"][0][0] for stop in range(1, count_stops(layers) + 1)}
+    left, right, top, bottom = min(xs), max(xs), min(ys), max(ys)
+    waits = [stop for stop, (x, y) in feet.items() if left < x < right and top < y < bottom]
+    assert len(waits) == 1, f"he's by the van at stops {waits}"
+
+    van = waits[0]
+    wet = crossings(trail_to(layers, van), layers["lost-shadow"])
+    assert not wet, f"he melts beside the parked van at {wet[0]}"
+    start = layers[f"trail-{van + 1}"][0][0]
+    assert math.dist(start, feet[van]) < 0.01, "the van still shelters him when it has gone"
 
 
 def main():
@@ -93,6 +125,7 @@ def main():
             layers = read_layers(subprocess.run(command, check=True, stdout=subprocess.PIPE).stdout)
             check_line_is_kept(layers)
             check_trail_is_in_the_sun(layers)
+            check_van_shelters_him_until_it_leaves(layers)
         except AssertionError:
             print("in the drawing from", *command[1:])
             raise
