@@ -116,3 +116,30 @@ test "lettering fills the space that it says it needs" {
   expect bounds.width().is_near(width("MIND THE SUN", 9), 1e-9)
   expect bounds.left.is_near(100 - bounds.width() * align.share, 1e-9)
 }
+
+// The tests' reader learns its letters from `glyph`, so it would miss two that had been swapped.
+test "each digit looks like itself" {
+  var rows: List<Text> = List.filled(10, "")
+  for digit in 0..10 {
+    dots = spell("{digit}").0.flat_map(stroke => geometry.resample(stroke, 200))
+    for down in 0..10 {
+      for across in 0..7 {
+        spot = xy(F64(across), F64(9 - down))
+        rows[down].add(if dots.any(dot => geometry.distance(dot, spot) < 0.45) { "#" } else { "." })
+      }
+    }
+  }
+
+  expect rows.join("\n") == """
+    .####.....#....####...####......#..######...###..######..####...####..
+    #....#...##...#....#.#....#....##..#.......#..........#.#....#.#....#.
+    #....#..#.#........#......#....##..#.......#.........#..#....#.#....#.
+    #....#....#........#......#...#.#..#......#..........#..#....#.#....#.
+    #....#....#.......#....###...#..#..#####..#####......#...####..#....#.
+    #....#....#......#........#..#..#.......#.#....#....#...#....#..#####.
+    #....#....#.....#.........#.######......#.#....#....#...#....#......#.
+    #....#....#....#..........#.....#.......#.#....#....#...#....#.....#..
+    #....#....#...#......#....#.....#..#....#.#....#...#....#....#.....#..
+    .####...#####.######..####......#...####...####....#.....####...###...
+    """
+}
