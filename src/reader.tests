@@ -71,10 +71,9 @@ pub fn read_page(strokes: [Stroke]) -> Page {
   page
 }
 
-// Returns the one line that starts with these words.
-pub fn Page.line(self, start: Str) -> Line {
-  [line] =
-    @lines.filter(line => line.text.starts_with(start)) else panic("one line starts with {start}")
+// Returns the one line that says just this.
+pub fn Page.line(self, text: Str) -> Line {
+  [line] = @lines.filter(line => line.text == text) else panic("one line says {text}")
   line
 }
 

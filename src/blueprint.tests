@@ -1,0 +1,63 @@
+// These tests read finished sheets, and check what's lettered against what's drawn.
+import arrays
+import ./geometry { Rect, length }
+import ./sheets { Sheet }
+
+const border = Rect { left: 10, top: 10, right: 584, bottom: 410 }
+const schedule_right = 310.0
+const row_names = ["STOP", "PLACE", "HEAD", "MIDDLE", "BASE", "TRAIL", "TOTAL"]
+
+// Returns a row of the schedule, having checked that each entry is under its stop's number.
+fn schedule_row(sheet: Sheet, name: Str) -> List<Text> {
+  numbers = sheet.page.beside(sheet.page.line("STOP"), schedule_right)
+  entries = sheet.page.beside(sheet.page.line(name), schedule_right)
+  expect entries.size == sheet.stop_count()
+  for at, entry in entries {
+    expect entry.box.center().x.is_near(numbers[at].box.center().x, 0.01)
+  }
+
+  entries.map(entry => entry.text)
+}
+
+fn expect_schedule_to_match_the_ink(sheet: Sheet) {
+  [stops, places, heads, middles, bases, trails, totals] =
+    arrays.map(row_names, name => schedule_row(sheet, name))
+  var trail = 0.0
+  for at, visit in sheet.walk.visits {
+    stop = at + 1
+    expect stops[at] == "{stop}" and places[at] == visit.stop.episode.title
+
+    if stop > 1 { trail += sheet.ink("trail-{stop}") }
+    below_head: List<Text> = [bases[at], middles[at]]
+    expect below_head.filter(entry => entry != "0") + [heads[at]]
+      == sheet.spirals(stop).map(spiral => length(spiral).to_fixed(0))
+    expect trails[at] == trail.to_fixed(0)
+    expect totals[at] == "2000" and (sheet.ink("body-{stop}") + trail).is_near(2000, 0.01)
+  }
+}
+
+fn field(sheet: Sheet, name: Str) -> Text { sheet.page.below(sheet.page.line(name)).text }
+
+fn expect_true_title_block(sheet: Sheet, seed: Int, weather: Weather) {
+  expect field(sheet, "SEED") == "{seed}"
+  expect field(sheet, "WEATHER").lower_ascii() == weather.name
+  expect field(sheet, "SCALE") == "1:25 AT A2"
+
+  attendance = field(sheet, "ATTENDANCE").strip_suffix(" PER CENT")?.to_float()
+    else panic("attendance is a percentage")
+  arrived = 100 * sheet.ink("body-{sheet.stop_count()}") / sheet.ink("body-1")
+  expect attendance.is_near(arrived, 0.0501)
+}
+
+test "the paperwork says what's drawn, and all of it is inside the border" (
+  seed: Int,
+  weather: Weather,
+) {
+  set_time_limit(120s)
+  sheet = Sheet(seed, weather)
+  expect_schedule_to_match_the_ink(sheet)
+  expect_true_title_block(sheet, seed, weather)
+  for layer in sheet.layers {
+    expect layer.strokes.all(stroke => stroke.all(point => border.grown(1e-6).has(point)))
+  }
+}

@@ -1,0 +1,34 @@
+// A finished sheet, with ways for a test to measure it.
+import ./blueprint
+import ./commute { Commute, Weather }
+import ./geometry { Point, Stroke, length }
+import ./reader { Page }
+import ./svg { Layer }
+
+// `page` is what the lettering says, and `walk` is what the sheet is meant to show.
+pub data Sheet { layers: List<Layer>, page: Page, walk: Commute }
+
+fn strokes_of(layers: [Layer], name: Str) -> List<Stroke> {
+  [layer] = layers.filter(layer => layer.name == name) else panic("there's one {name}")
+  layer.strokes
+}
+
+pub fn Sheet.new(seed: Int, weather: Weather) -> Sheet {
+  layers = blueprint.draw(seed, weather)
+  page = reader.read_page(strokes_of(layers, "lettering"))
+  Sheet { layers, page, walk: commute.plan(seed, weather) }
+}
+
+pub fn Sheet.strokes(self, name: Str) -> List<Stroke> { strokes_of(@layers, name) }
+
+pub fn Sheet.ink(self, name: Str) -> F64 { @strokes(name).sum(stroke => length(stroke)) }
+
+// Stops are numbered from 1, as they are on the sheet.
+pub fn Sheet.stop_count(self) -> Int { @layers.count(layer => layer.name.starts_with("body-")) }
+
+// Returns his base, middle and head, in that order, without any that has melted away. They're drawn
+// from the ground up, and a head that has run away comes last.
+pub fn Sheet.spirals(self, stop: Int) -> List<Stroke> {
+  drawn = @strokes("body-{stop}")
+  if @walk.visits[stop - 1].pose.stance is :misassembled { drawn.reversed() } else { drawn }
+}
