@@ -26,4 +26,5 @@
 - He casts a shadow only when he's in the sun. Neither that nor the shadow of something that he dropped
   is any shelter, so the trail may cross those too.
 - Lettering never lies on his spirals or his trail, though a dimension line or a leader may cross them.
+  Nor does it rub out an arrowhead, though the shaft may pass behind it.
 - Dimensions are in millimetres of street, at 1:25. The schedule is in millimetres of ink.

@@ -19,11 +19,13 @@ pub table Worth | cost: F64 {
   essential     | 1000
 }
 
-// `blanks` are the places where lettering lies, from which everything else should be left out.
+// `blanks` are the places where lettering lies, from which everything else should be left out. So
+// they keep off the arrowheads, or a dimension would seem to end where its lettering begins.
 pub type Annotator {
   area: Rect,
   columns: Int,
   costs: List<F64>,
+  arrowheads: List<Rect> = [],
   pub readonly lines: List<Stroke> = [],
   pub readonly letters: List<Stroke> = [],
   pub readonly blanks: List<Convex> = [],
@@ -80,6 +82,15 @@ pub fn Annotator.avoid_shapes(edit self, shapes: [Convex], worth: Worth) {
 // One way to draw an annotation: its thin lines, and the box that its lettering would take.
 data Draft { lines: List<Stroke>, box: Rect }
 
+// Of the thin lines, only an arrowhead has corners.
+fn find_arrowheads(lines: [Stroke]) -> List<Rect> {
+  lines.filter_map(stroke => if stroke.size > 2 { Rect.around(stroke) } else { none })
+}
+
+fn Annotator.would_lose_arrowhead(self, lines: [Stroke]) -> Bool {
+  find_arrowheads(lines).any(head => @blanks.any(blank => blank.bounds.touches(head)))
+}
+
 // A thin line can cross nearly anything, but a short one is easier to follow. Returns none if a
 // line leaves the sheet.
 fn Annotator.line_harm(self, lines: [Stroke]) -> F64? {
@@ -94,6 +105,8 @@ fn Annotator.harm(self, draft: Draft) -> F64? {
   // The margin takes in any cell whose corner a stroke cuts without being sampled there.
   cells = @cells_in(draft.box.grown(cell_size / 2))
   if cells.any(cell => @costs[cell] == Worth.essential.cost) { return none }
+  if @arrowheads.any(head => head.touches(draft.box)) { return none }
+  if @would_lose_arrowhead(draft.lines) { return none }
   cells.sum(cell => @costs[cell]) + try @line_harm(draft.lines)
 }
 
@@ -131,10 +144,15 @@ fn Annotator.on_a_leader(self, size: Point, targets: [(Point, F64)]) -> Draft {
   panic("the sheet has room somewhere")
 }
 
+fn Annotator.rule(edit self, lines: [Stroke]) {
+  @lines.extend(lines)
+  @arrowheads.extend(find_arrowheads(lines))
+  @avoid(lines, :leader)
+}
+
 // Draws the draft's lines, and returns its box, which is now taken.
 fn Annotator.settle(edit self, best: Draft) -> Rect {
-  @lines.extend(best.lines)
-  @avoid(best.lines, :leader)
+  @rule(best.lines)
   @blanks.push(Convex.of(best.box))
   @avoid_shapes([Convex.of(best.box.grown(2))], :essential)
   best.box
@@ -191,12 +209,16 @@ pub fn Annotator.call_out(edit self, number: Int?, text: Str, targets: [(Point, 
 // Returns how far a box of this size extends from its center in a direction.
 fn reach(size: Point, direction: Point) -> F64 { size.dot(direction.abs()) / 2 }
 
-// With no room to letter a dimension beside its arrows, a leader points to where they meet.
-fn Annotator.lettered_apart(self, drafts: [Draft], size: Point) -> Draft {
-  plainest = drafts.min_by(draft => @line_harm(draft.lines) else F64.infinity())
-  lines = (plainest else panic("a dimension has drafts")).lines
-  note = @on_a_leader(size, [(lines[0][0], 0.0)])
-  Draft { lines: lines + note.lines, box: note.box }
+// With no room to letter a dimension beside its arrows, this draws them, and returns a note whose
+// leader points to where they meet.
+fn Annotator.lettered_apart(edit self, drafts: [Draft], size: Point) -> Draft {
+  on_sheet = drafts.filter(draft => @line_harm(draft.lines) is not none)
+  plainest = on_sheet.min_by(
+    draft => (@would_lose_arrowhead(draft.lines), @line_harm(draft.lines) else F64.infinity())
+  )
+  lines = (plainest else panic("a dimension fits on the sheet")).lines
+  @rule(lines)
+  @on_a_leader(size, [(lines[0][0], 0.0)])
 }
 
 // Dimensions the distance from a to b along `axis`, which is a unit vector.

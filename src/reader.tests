@@ -77,6 +77,16 @@ pub fn Page.line(self, text: Str) -> Line {
   line
 }
 
+// Returns the one line that has this label and then a number, along with that number.
+pub fn Page.figure(self, label: Str) -> (Line, F64) {
+  [found] = @lines.filter_map(line => {
+    number = try (try line.text.strip_prefix("{label} ")).to_float()
+    (line, number)
+  }) else panic("one line gives {label}")
+
+  found
+}
+
 // Returns the nearest line that's directly below this one.
 pub fn Page.below(self, above: Line) -> Line {
   column = Rect { ..above.box, top: above.box.bottom + 0.1, bottom: above.box.bottom + 8 }

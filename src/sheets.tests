@@ -32,3 +32,13 @@ pub fn Sheet.spirals(self, stop: Int) -> List<Stroke> {
   drawn = @strokes("body-{stop}")
   if @walk.visits[stop - 1].pose.stance is :misassembled { drawn.reversed() } else { drawn }
 }
+
+// A spiral winds in to the center of its ball.
+pub fn center(spiral: Stroke) -> Point { spiral[spiral.size - 1] }
+
+pub fn Sheet.face(self, stop: Int) -> Point {
+  center(@spirals(stop).last() else panic("he has a head"))
+}
+
+// His lowest spiral starts at his feet.
+pub fn Sheet.feet(self, stop: Int) -> Point { @strokes("body-{stop}")[0][0] }

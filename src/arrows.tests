@@ -1,0 +1,166 @@
+// These tests find the arrows on finished sheets, and check what each points to and what it says.
+import random
+import ./captions
+import ./commute { Weather }
+import ./convex { Convex }
+import ./geometry { Point, Rect, Stroke, distance, line, xy }
+import ./losses { Item }
+import ./sheets { Sheet, center }
+import ./snowman { Pose }
+
+const across = xy(1, 0)
+const down = xy(0, 1)
+
+// `backward` is the unit vector from the tip toward the tail.
+data Arrow { tip: Point, backward: Point }
+
+// Only an arrowhead that's whole counts, with its shaft drawn up to the tip.
+fn find_arrows(sheet: Sheet) -> List<Arrow> {
+  strokes = sheet.strokes("dimensions")
+  strokes.filter_map(stroke => {
+    [tip, one_side, other_side, end] = stroke else return none
+    has_shaft = strokes.any(shaft => shaft.size == 2 and distance(shaft[1], tip) < 1e-6)
+    if distance(tip, end) > 1e-6 or not has_shaft { return none }
+    Arrow { tip, backward: (one_side.mix(other_side, 0.5) - tip).normalize_or_zero() }
+  })
+}
+
+fn passes_through(from: Point, to: Point, box: Rect) -> Bool {
+  not convex.inside([line(from, to)], [Convex.of(box)]).is_empty()
+}
+
+fn Arrow.comes_from(self, box: Rect) -> Bool { passes_through(@tip, @tip + @backward * 700, box) }
+
+// Returns the tips of two arrows that point away from each other and end level with a and b.
+fn span(arrows: [Arrow], a: Point, b: Point, axis: Point) -> (Point, Point)? {
+  for one in arrows.filter(arrow => (arrow.tip - a).dot(axis).abs() < 0.01) {
+    for other in arrows.filter(arrow => (arrow.tip - b).dot(axis).abs() < 0.01) {
+      inward = (other.tip - one.tip).normalize_or_zero()
+      if inward.cross(axis).abs() < 1e-6
+          and distance(one.backward, inward) < 1e-6
+          and distance(other.backward, -inward) < 1e-6 {
+        return (one.tip, other.tip)
+      }
+    }
+  }
+
+  none
+}
+
+// Checks that arrows span from a to b along one of the axes, and that the figure which goes with
+// them is that distance at 1:25.
+fn expect_dimension(sheet: Sheet, label: Str, a: Point, b: Point, axes: [Point]) {
+  arrows = find_arrows(sheet)
+  spans = axes.filter_map(axis => span(arrows, a, b, axis))
+  expect spans.size == 1
+
+  (from, to) = spans[0]
+  (wording, figure) = sheet.page.figure(label)
+  expect figure > 0 and figure.is_near(25 * distance(from, to), 0.501)
+
+  nearby = wording.box.grown(14)
+  expect passes_through(from, to, nearby)
+    or arrows.any(
+      arrow => distance(arrow.tip, from.mix(to, 0.5)) < 0.01 and arrow.comes_from(nearby)
+    )
+}
+
+fn expect_runaway_head_dimensioned(sheet: Sheet) {
+  at = sheet.walk.visits.find_where(visit => visit.stop.episode is :overtaking)
+    else panic("his head overtakes him")
+  (body, head) = (center(sheet.spirals(at + 1)[0]), sheet.face(at + 1))
+  expect_dimension(sheet, "HEAD LEADS BY", body, head, [across])
+
+  // It does lead, toward the office.
+  expect (head.x - body.x) * (sheet.feet(sheet.stop_count()).x - body.x) > 0
+}
+
+fn is_worn(item: Item, pose: Pose) -> Bool {
+  match item {
+    :carrot => pose.has_carrot
+    :hat => pose.headgear is :hat
+  }
+}
+
+// A loss is measured from the thing on the ground to the first face that's drawn without it.
+fn expect_loss_dimensioned(sheet: Sheet, item: Item, label: Str) {
+  at = sheet.walk.visits.find_where(visit => not is_worn(item, visit.pose)) else {
+    expect item is :hat and not sheet.page.lines.any(wording => wording.text.starts_with(label))
+    return
+  }
+
+  [litter] = sheet.walk.litter.filter(litter => litter.loss.item == item)
+    else panic("what he has lost lies somewhere")
+  picture = litter.prop.sketch
+  expect picture.covers[0].has(litter.spot) and sheet.strokes("furniture").has(picture.strokes[0])
+  expect_dimension(sheet, label, litter.spot, sheet.face(at + 1), [across, down])
+}
+
+fn height(sheet: Sheet, stop: Int) -> F64 {
+  sheet.feet(stop).y - Rect.around(sheet.spirals(stop).flat_map(spiral => spiral)).top
+}
+
+fn expect_height_dimensioned(sheet: Sheet) {
+  last = sheet.stop_count()
+  feet = sheet.feet(last)
+  expect_dimension(sheet, "HT", feet, feet - down * height(sheet, last), [down])
+  expect sheet.page.below(sheet.page.figure("HT").0).text
+    == "(WAS {(25 * height(sheet, 1)).to_fixed(0)})"
+}
+
+fn is_on_rim(point: Point, spiral: Stroke) -> Bool {
+  radius = Rect.around(spiral).width() / 2
+  distance(point, center(spiral)).is_near(radius, 1)
+}
+
+// Each stop has a balloon with its number, a caption that suits it, and a leader to his body there.
+fn expect_callouts(sheet: Sheet) {
+  arrows = find_arrows(sheet)
+  balloons = sheet.page.shapes.map(shape => Rect.around(shape))
+  expect balloons.size == sheet.stop_count()
+
+  for at, visit in sheet.walk.visits {
+    numbers = sheet.page.lines.filter(wording => wording.text == "{at + 1}")
+    own = balloons.filter(balloon => numbers.any(number => balloon.has(number.box.center())))
+    expect own.size == 1
+
+    balloon = own[0]
+    rows = sheet.page.lines.filter(row => {
+      row.box.left.is_near(balloon.right + 2, 0.1)
+        and row.box.center().y.is_near(balloon.center().y, 6)
+    })
+
+    var rng = random.new(1)
+    suitable = List.filled_by(20, _ => captions.choose(visit, edit rng))
+    expect suitable.has(rows.map(row => row.text).join("/"))
+
+    callout = Rect.around(balloon.corners() + rows.flat_map(row => row.box.corners())).grown(2)
+    expect arrows.any(arrow => {
+      arrow.comes_from(callout)
+        and sheet.spirals(at + 1).any(spiral => is_on_rim(arrow.tip, spiral))
+    })
+  }
+}
+
+fn expect_annotations(sheet: Sheet) {
+  expect_runaway_head_dimensioned(sheet)
+  expect_loss_dimensioned(sheet, :carrot, "CARROT TO FACE")
+  expect_loss_dimensioned(sheet, :hat, "HAT TO HEAD")
+  expect_height_dimensioned(sheet)
+  expect_callouts(sheet)
+}
+
+test "every stop is called out, and every mishap has a true dimension" (
+  seed: Int,
+  weather: Weather,
+) {
+  set_time_limit(120s)
+  expect_annotations(Sheet(seed, weather))
+}
+
+// In the first, a leader ended under an earlier caption. In the second, the carrot's figure was
+// lettered over one of its own arrows.
+test "lettering doesn't rub out an arrowhead on a crowded sheet" {
+  (seed, weather) = each((45, Weather.brisk), (239, Weather.scorching))
+  expect_annotations(Sheet(seed, weather))
+}
