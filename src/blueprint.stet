@@ -1,14 +1,22 @@
 // Puts the whole sheet together.
 import random
 import ./annotations
-import ./commute { Weather }
+import ./commute { Commute, Weather }
 import ./convex
 import ./panels
 import ./picture
+import ./sun { Sun }
 import ./svg { Layer }
 
 pub fn draw(seed: Int, forecast: Weather?) -> List<Layer> {
-  walk = commute.plan(seed, forecast)
+  draw_walk(commute.plan(seed, forecast), seed)
+}
+
+fn draw_walk(walk: Commute, seed: Int) -> List<Layer> {
+  // Whatever is cast or hatched anywhere on the sheet, it's by the street's own sun.
+  claim before Sun.cast(sun, _, _) { identical(sun, walk.street.sun) }
+  claim before Sun.hatch(sun, _, _) { identical(sun, walk.street.sun) }
+
   var wording = random.stream(seed, 1)
   notes = annotations.annotate(walk, edit wording)
   paperwork = panels.draw(walk, seed, edit wording)

@@ -9,6 +9,7 @@ import ./route { Terrain }
 import ./scenes { Stop }
 import ./snowman { Figure, Pose }
 import ./street as streets { Street, view }
+import ./sun { Sun }
 
 // `rate` is the line that he loses for each millimetre of sun that he hurries through. What arrives
 // is from `least` to `most`, and the difference is lost in mishaps.
@@ -138,6 +139,11 @@ fn scatter(lost: [Loss], legs: [Leg], visits: [Visit], covers: [Convex]) -> List
 
 // Returns none if this street doesn't make a good drawing.
 fn attempt(edit rng: Rng, weather: Weather) -> Commute? {
+  // The shadows that he stops in, walks through and keeps his trail out of are the street's own.
+  claim if result is some(walk) {
+    every Sun.cast(sun, _, _) returned _ { identical(sun, walk.street.sun) }
+  }
+
   street = streets.lay_out(edit rng)
   lost = losses.choose(street.van_stop(), street.stops.size, edit rng)
   poses = losses.poses(street.stops, lost, edit rng)

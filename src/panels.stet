@@ -79,22 +79,21 @@ const remarks: List<Text> = [
   "NO ALLOWANCE MADE FOR DIGNITY.",
 ]
 
-fn Panels.notes(edit self, area: Rect, edit rng: Rng) {
+fn Panels.notes(edit self, sun: Sun, area: Rect, edit rng: Rng) {
   fixed: List<Text> = ["DIMENSIONS IN MM. LINE IN MM OF INK.", "ALL LINE IS ACCOUNTED FOR."]
   for at, note in fixed + rng.sample(remarks, 3) {
     @write("{at + 1}. {note}", xy(area.left + 3, area.top + 6.5 + 5.8 * F64(at)), 3)
   }
 
-  @key(xy(area.left + 4, area.top + 37))
+  @key(sun, xy(area.left + 4, area.top + 37))
 }
 
-fn Panels.key(edit self, start: Point) {
+fn Panels.key(edit self, sun: Sun, start: Point) {
   (step, sample) = (xy(0, 6.2), xy(18, 0))
   @bold.push(List.filled_by(61, i => start + xy(F64(i) * 0.3, (F64(i) * tau / 20).sin() * 1.4)))
   @bold.extend(dashed([line(start + step, start + step + sample)], 1.6))
 
   swatch = Convex.of(Rect.around([start - xy(0, 2.2), start + sample + xy(0, 2.2)]))
-  sun = Sun { reach: xy(1, 1) }
   @rules.extend(picture.shade_hatching(sun, [swatch.moved(step * 2)]))
   @rules.extend(picture.lost_shade_hatching(sun, [swatch.moved(step * 3)]))
   for at, meaning in [
@@ -160,7 +159,7 @@ pub fn draw(commute: Commute, seed: Int, edit rng: Rng) -> Panels {
   schedule = panels.open("SCHEDULE OF LINE: IN THE BODY, AND ON THE GROUND", band.left, 310)
   panels.schedule(commute.visits, schedule)
   notes = panels.open("NOTES", schedule.right, 412)
-  panels.notes(notes, edit rng)
+  panels.notes(commute.street.sun, notes, edit rng)
   sun = panels.open("SUN (1 OFF)", notes.right, 462)
   panels.sun_diagram(commute.street.sun, sun)
   title = panels.open("GENERAL ARRANGEMENT OF ONE COMMUTE", sun.right, band.right)

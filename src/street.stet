@@ -45,6 +45,8 @@ fn extent(scene: Scene) -> Rect {
 // Spreads the episodes evenly across the whole sheet, in the direction that he's walking. If they
 // would overlap, the first of the extras is left out.
 fn row(episodes: [Episode], y: F64, facing: F64, sun: Sun, signs: Signs) -> List<Scene> {
+  claim every Sun.cast(caster, _, _) returned _ { identical(caster, sun) }
+
   margin = 9.0
   extents = episodes.map(episode => extent(scenes.stage(episode, xy(0, y), facing, sun, signs)))
   gap = (view.width() - 2 * margin - extents.sum(room => room.width())) / F64(episodes.size - 1)
@@ -66,6 +68,9 @@ fn row(episodes: [Episode], y: F64, facing: F64, sun: Sun, signs: Signs) -> List
 fn between(edit rng: Rng, low: F64, high: F64) -> F64 { low + (high - low) * rng.float() }
 
 pub fn lay_out(edit rng: Rng) -> Street {
+  // His stops are placed in shadows of the street's own sun.
+  claim every Sun.cast(caster, _, _) returned _ { identical(caster, result.sun) }
+
   facing = scenes.pick(edit rng, [1.0, -1.0])
   side = scenes.pick(edit rng, [1.0, -1.0])
   sun = Sun { reach: xy(side * between(edit rng, 0.45, 0.7), between(edit rng, 0.36, 0.48)) }
