@@ -30,6 +30,14 @@ data Stretch { path: Stroke, light: Light }
 // The way from one stop to the next.
 type Leg = List<Stretch>
 
+spec fn leg_melt(leg: [Stretch]) -> Int {
+  claim result >= 0
+
+  leg.sum(stretch => stretch.light.melt())
+}
+
+spec fn total_melt(legs: [Leg]) -> Int { legs.sum(leg => leg_melt(leg)) }
+
 // `trail` and `shaded_route` are how he got here from the stop before.
 pub data Visit {
   stop: Stop,
@@ -41,6 +49,20 @@ pub data Visit {
 }
 
 pub data Commute { street: Street, weather: Weather, visits: List<Visit>, litter: List<Litter> }
+
+// He sets off whole, no ball is ever larger than at the stop before, and `least` of him is left.
+spec fn only_dwindles(visits: [Visit], least: Int) -> Bool {
+  every at, visit in visits {
+    now = visit.ledger
+    now.base + now.middle + now.head >= least
+      and if at == 0 {
+        now.trail == 0
+      } else {
+        earlier = visits[at - 1].ledger
+        now.base <= earlier.base and now.middle <= earlier.middle and now.head <= earlier.head
+      }
+  }
+}
 
 // What he can't be seen to walk through: the furniture, both vans, and the margins of the sheet.
 fn fixed_obstacles(street: Street) -> List<Convex> {
@@ -95,15 +117,38 @@ fn find_legs(street: Street, poses: [Pose], weather: Weather) -> List<Leg> {
   legs
 }
 
-// Shares `extra` line among the mishaps. Each spends its share on the longest sunny stretch of the
-// leg that follows it. Returns false if one has no such stretch.
+// Spends more line on the leg's longest sunny stretch. Returns false if it has none.
+fn dither(edit leg: Leg, extra: Int) -> Bool {
+  claim leg_melt(leg) == leg_melt(old leg) + if result { extra } else { 0 }
+
+  longest = leg.find_max_by(stretch => stretch.light.melt()) else return false
+  :sun(melt) = leg[longest].light else return false
+  leg[longest].light = :sun(melt + extra)
+  true
+}
+
+// Shares `extra` line among the mishaps. Each spends its share on the leg that follows it. Returns
+// false if one of those is all in shade.
 fn add_mishaps(edit legs: List<Leg>, stops: [Stop], extra: Int) -> Bool {
-  shares = stops.sum(stop => scenes.dithering(stop.episode))
-  for at, stop in stops {
-    if scenes.dithering(stop.episode) == 0 { continue }
-    longest = legs[at].find_max_by(stretch => stretch.light.melt()) else return false
-    :sun(melt) = legs[at][longest].light else return false
-    legs[at][longest].light = :sun(melt + extra * scenes.dithering(stop.episode) / shares)
+  require extra >= 0
+  claim if result { total_melt(legs) <= total_melt(old legs) + extra }
+
+  weights = stops.map(stop => scenes.dithering(stop.episode))
+  shares = weights.sum()
+  prove every weight in weights { weight >= 0 }
+  spec var spent = 0
+  for at, weight in weights {
+    invariant total_melt(legs) == total_melt(old legs) + spent
+    invariant spent * shares <= extra * weights[..at].sum()
+    invariant shares > 0 or spent == 0
+
+    if weight == 0 { continue }
+    prove shares > 0
+    share = extra * weight / shares
+    prove share * shares <= extra * weight
+    prove weights[..at + 1].sum() == weights[..at].sum() + weight
+    if not dither(edit legs[at], share) { return false }
+    spec spent += share
   }
 
   true
@@ -137,8 +182,38 @@ fn scatter(lost: [Loss], legs: [Leg], visits: [Visit], covers: [Convex]) -> List
   litter
 }
 
+// Returns him as he is at each stop, with no trail laid yet.
+fn visit_stops(stops: [Stop], poses: [Pose], legs: [Leg]) -> List<Visit> {
+  proved require total_melt(legs) < line_at_home
+  claim result.size == stops.size
+  claim every at, visit in result { visit.ledger.trail == total_melt(legs[..at]) }
+  claim only_dwindles(result, line_at_home - total_melt(legs))
+
+  var visits = List<Visit>(), ledger = Ledger.at_home()
+  for at, stop in stops {
+    invariant ledger.trail == total_melt(legs[..max(at - 1, 0)])
+    invariant visits.size == at
+    invariant if at > 0 { visits[at - 1].ledger == ledger }
+    invariant every i, visit in visits { visit.ledger.trail == total_melt(legs[..i]) }
+    invariant only_dwindles(visits, line_at_home - total_melt(legs))
+
+    if at > 0 {
+      ledger = ledger.after(legs[at - 1].map(stretch => stretch.light))
+    }
+
+    visits.push(Visit { stop, pose: poses[at], ledger, figure: snowman.draw(ledger, poses[at]) })
+  }
+
+  visits
+}
+
 // Returns none if this street doesn't make a good drawing.
 fn attempt(edit rng: Rng, weather: Weather) -> Commute? {
+  claim if result is some(walk) { walk.visits.size == walk.street.stops.size > 0 }
+  claim if result is some(walk) {
+    walk.weather == weather and only_dwindles(walk.visits, weather.least)
+  }
+
   // The shadows that he stops in, walks through and keeps his trail out of are the street's own.
   claim if result is some(walk) {
     every Sun.cast(sun, _, _) returned _ { identical(sun, walk.street.sun) }
@@ -152,15 +227,7 @@ fn attempt(edit rng: Rng, weather: Weather) -> Commute? {
   extra = line_at_home - hurrying - rng.between(weather.least, weather.most)
   if extra < least_for_mishaps or not add_mishaps(edit legs, street.stops, extra) { return none }
 
-  var visits = List<Visit>(), ledger = Ledger.at_home()
-  for at, stop in street.stops {
-    if at > 0 {
-      ledger = ledger.after(legs[at - 1].map(stretch => stretch.light))
-    }
-
-    visits.push(Visit { stop, pose: poses[at], ledger, figure: snowman.draw(ledger, poses[at]) })
-  }
-
+  var visits = visit_stops(street.stops, poses, legs)
   covers = fixed_obstacles(street) + visits.flat_map(visit => visit.figure.prop.sketch.covers)
 
   // The departing van's shadow is hatched on the same sheet, so he keeps out of it all along.
@@ -177,6 +244,13 @@ fn attempt(edit rng: Rng, weather: Weather) -> Commute? {
 // Tries the seed's streets in turn, and most will do. Without a forecast, the seed picks the
 // weather.
 pub fn plan(seed: Int, forecast: Weather?) -> Commute {
+  claim if forecast is some(weather) { result.weather == weather }
+  claim result.visits.size == result.street.stops.size > 0
+  claim only_dwindles(result.visits, result.weather.least)
+
+  // Enough arrives to be seen under the hat, whatever the table of weather may say.
+  claim every visit in result.visits { visit.ledger.body() >= 25 }
+
   var rng = random.new(seed)
   usual = scenes.pick(edit rng, Weather.all)
   for _ in 0..200 {

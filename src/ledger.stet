@@ -56,6 +56,11 @@ fn Ledger.unwind(edit self, melt: Line) {
 pub fn Ledger.after(self, stretches: [Light]) -> Ledger {
   require stretches.sum(light => light.melt()) < @body()
 
+  // No caller ever asks for as much line as he has.
+  proved require stretches.sum(light => light.melt()) < @body()
+
+  claim never panics
+
   // The trail gains exactly what the sun took.
   claim result.trail == @trail + stretches.sum(light => light.melt())
 
