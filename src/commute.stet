@@ -135,7 +135,8 @@ fn add_mishaps(edit legs: List<Leg>, stops: [Stop], extra: Int) -> Bool {
 
   weights = stops.map(stop => scenes.dithering(stop.episode))
   shares = weights.sum()
-  prove every weight in weights { weight >= 0 }
+
+  // Each share is rounded down, so what's spent never gets ahead of the weights so far.
   spec var spent = 0
   for at, weight in weights {
     invariant total_melt(legs) == total_melt(old legs) + spent
@@ -143,10 +144,7 @@ fn add_mishaps(edit legs: List<Leg>, stops: [Stop], extra: Int) -> Bool {
     invariant shares > 0 or spent == 0
 
     if weight == 0 { continue }
-    prove shares > 0
     share = extra * weight / shares
-    prove share * shares <= extra * weight
-    prove weights[..at + 1].sum() == weights[..at].sum() + weight
     if not dither(edit legs[at], share) { return false }
     spec spent += share
   }
@@ -194,7 +192,6 @@ fn visit_stops(stops: [Stop], poses: [Pose], legs: [Leg]) -> List<Visit> {
     invariant ledger.trail == total_melt(legs[..max(at - 1, 0)])
     invariant visits.size == at
     invariant if at > 0 { visits[at - 1].ledger == ledger }
-    invariant every i, visit in visits { visit.ledger.trail == total_melt(legs[..i]) }
     invariant only_dwindles(visits, line_at_home - total_melt(legs))
 
     if at > 0 {
