@@ -80,3 +80,15 @@ test "every walk keeps the rules" (seed: Int, weather: Weather) {
   expect_trail_in_plain_view(commute)
   expect_disaster(commute)
 }
+
+// `plan` gives up after 200 streets. If even one in three will do, no seed should come to that.
+test "far more streets can be walked than it takes for every seed to find one" {
+  set_time_limit(120s)
+  weather = each(Weather.all)
+  var rng = random.new(1), walked = 0
+  for _ in 0..30 {
+    if attempt(edit rng, weather) is not none { walked += 1 }
+  }
+
+  expect walked >= 10
+}

@@ -2,6 +2,7 @@
 import random { Rng }
 import ./furniture
 import ./geometry { Point, xy }
+import ./lettering
 import ./props { Prop, backward }
 import ./snowman { Stance }
 import ./sun { Sun }
@@ -146,4 +147,13 @@ test "he stands in the shadow of whatever he stops beside" {
   scene = stage(each(Episode.all), xy(300, 100), each(1.0, -1.0), sun, Signs.choose(edit rng))
   is_sheltered = sun.shadows(scene.prop).any(shadow => shadow.has(scene.stop.feet))
   expect is_sheltered == (scene.stop.episode is not :kerb | :overtaking | :glass)
+}
+
+// A letter that isn't in the alphabet would stop just the walks that pick that sign.
+test "every sign can be lettered, and fits what it's painted on" {
+  for house in houses { expect lettering.width(house, 3.6) < 50 }
+  for firm in firms { expect lettering.width(firm, 4) < 78 }
+  for (trade, slogan) in trades {
+    expect lettering.width(trade, 6) < 68 and lettering.width(slogan, 3.2) < 68
+  }
 }

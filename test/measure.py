@@ -1,7 +1,8 @@
 #!/usr/bin/env python3
 """Checks the rules on finished SVG files, with nothing but a ruler.
 
-Takes the number of seeds to try, which defaults to a few, and runs the program in $PROGRAM.
+Takes the number of seeds to try, which defaults to a few, and the first of them, which defaults to
+0. Runs the program in $PROGRAM.
 """
 import math
 import os
@@ -118,7 +119,8 @@ def check_van_shelters_him_until_it_leaves(layers):
 
 def main():
     count = int(sys.argv[1]) if len(sys.argv) > 1 else 6
-    for seed in [-(2**63), 2**63 - 1, *range(count)]:
+    first = int(sys.argv[2]) if len(sys.argv) > 2 else 0
+    for seed in [-(2**63), 2**63 - 1, *range(first, first + count)]:
         weather = ["brisk", "mild", "scorching"][seed % 3]
         command = [os.environ["PROGRAM"], f"--seed={seed}", f"--weather={weather}"]
         try:
