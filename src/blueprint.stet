@@ -8,7 +8,8 @@ import ./picture
 import ./sun { Sun }
 import ./svg { Layer }
 
-pub fn draw(seed: Int, forecast: Weather?) -> List<Layer> {
+// It can't reach a clock, a file or fresh randomness, so its arguments decide the whole drawing.
+pub fn draw(seed: Int, forecast: Weather?) -> List<Layer> uses nothing {
   draw_walk(commute.plan(seed, forecast), seed)
 }
 

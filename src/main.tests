@@ -1,5 +1,7 @@
 // These tests run the real main on a simulated machine.
 import server/scenarios { CommandResult, read_file, run_command }
+import ./geometry { xy }
+import ./reader { Page }
 
 fn with_tool(scene: fn()) { scenarios.run(main, autostart: false, scene) }
 
@@ -34,6 +36,27 @@ test "without a seed, it draws a new walk each time" with scenarios {
   with_tool(() => {
     (first, second) = (run_command(""), run_command(""))
     expect first.exit_code == 0 and second.exit_code == 0 and first.stdout != second.stdout
+  })
+}
+
+fn read_lettering(drawing: Str) -> Page {
+  group = drawing.cut_text("<g id=\"lettering\"").1 else panic("a drawing has lettering")
+  reader.read_page(group.cut_text("</g>").0.lines().filter_map(row => {
+    path = try (try row.strip_prefix("<path d=\"M")).strip_suffix("\"/>")
+    path.split('L').map(pair => {
+      [x, y] = pair.words().filter_map(word => word.to_float()) else panic("a point is two numbers")
+      xy(x, y)
+    })
+  }))
+}
+
+test "what the title block says is enough to draw the same walk again" with scenarios {
+  with_tool(() => {
+    drawing = run_command(each("", "--weather scorching", "--seed=-9223372036854775808")).stdout
+    page = read_lettering(drawing)
+    (seed, weather) = (page.below(page.line("SEED")), page.below(page.line("WEATHER")))
+    expect run_command("--seed={seed.text} --weather {weather.text.lower_ascii()}").stdout
+      == drawing
   })
 }
 

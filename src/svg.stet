@@ -25,7 +25,7 @@ fn group(layer: Layer) -> Html {
   "<g id=\"{layer.name}\" stroke-width=\"{layer.pen.width}\">\n{paths}</g>\n"
 }
 
-pub fn document(layers: [Layer]) -> Text {
+pub fn document(layers: [Layer]) -> Text uses nothing {
   groups = layers.map(group)
   page: Html = """
     <svg xmlns="http://www.w3.org/2000/svg" width="{paper.right}mm" height="{paper.bottom}mm"
