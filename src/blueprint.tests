@@ -2,6 +2,7 @@
 import arrays
 import ./geometry { Rect, length }
 import ./sheets { Sheet }
+import ./street
 
 const border = Rect { left: 10, top: 10, right: 584, bottom: 410 }
 const schedule_right = 310.0
@@ -49,7 +50,16 @@ fn expect_true_title_block(sheet: Sheet, seed: Int, weather: Weather) {
   expect attendance.is_near(arrived, 0.0501)
 }
 
-test "the paperwork says what's drawn, and all of it is inside the border" (
+fn expect_his_line_unlettered(sheet: Sheet) {
+  boxes = sheet.page.lines.map(line => line.box).filter(box => box.touches(street.view))
+  for layer in sheet.layers {
+    if layer.name.starts_with("body-") or layer.name.starts_with("trail-") {
+      expect convex.inside(layer.strokes, boxes.map(convex.Convex.of)) == []
+    }
+  }
+}
+
+test "the lettering says what's drawn, keeps off his line, and is all inside the border" (
   seed: Int,
   weather: Weather,
 ) {
@@ -57,6 +67,7 @@ test "the paperwork says what's drawn, and all of it is inside the border" (
   sheet = Sheet(seed, weather)
   expect_schedule_to_match_the_ink(sheet)
   expect_true_title_block(sheet, seed, weather)
+  expect_his_line_unlettered(sheet)
   for layer in sheet.layers {
     expect layer.strokes.all(stroke => stroke.all(point => border.grown(1e-6).has(point)))
   }

@@ -94,6 +94,12 @@ test "what's dropped is never worn again, and he never arrives bare-headed" (see
   }
 }
 
+test "he keeps his hat on about four walks in five" {
+  var rng = random.new(1)
+  walks = List.filled_by(1000, _ => choose(5, 12, edit rng))
+  expect 750 < walks.count(lost => not lost.any(loss => loss.item is :hat)) < 850
+}
+
 test "a carrot isn't dropped on the trail, or where there's no room" {
   loss = Loss { item: :carrot, missed_at: 1 }
   route = [xy(0, 0), xy(40, 0)]

@@ -19,11 +19,16 @@ NUMBER = r"-?\d+(?:\.\d+)?"
 def read_layers(text):
     """Returns each layer's strokes, and refuses anything that isn't a plain pen stroke."""
     root = ElementTree.fromstring(text)
-    assert root.tag == SVG + "svg" and root.get("fill") == "none"
+    assert root.tag == SVG + "svg" and root.get("fill") == "none" and root.get("stroke") == "#fff"
+
+    # Every length here is in millimetres only if the sheet's units are.
+    size = [root.get(name) for name in ["width", "height", "viewBox", "transform"]]
+    assert size == ["594mm", "420mm", "0 0 594 420", None]
+
     layers = {}
     for group in root:
         assert group.tag == SVG + "g" and set(group.attrib) == {"id", "stroke-width"}
-        assert group.get("id") not in layers
+        assert group.get("id") not in layers and group.get("stroke-width") in {"0.18", "0.3", "0.5"}
         strokes = layers[group.get("id")] = []
         for path in group:
             assert path.tag == SVG + "path" and set(path.attrib) == {"d"} and len(path) == 0
