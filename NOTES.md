@@ -28,3 +28,5 @@
 - Lettering never lies on his spirals or his trail, though a dimension line or a leader may cross them.
   Nor does it rub out an arrowhead, though the shaft may pass behind it.
 - Dimensions are in millimetres of street, at 1:25. The schedule is in millimetres of ink.
+- A dimension runs straight across or down the sheet, so the figure for something that he dropped is
+  one part of its distance from his face, and not the diagonal.

@@ -18,21 +18,50 @@ Open the file in a browser to see it on blue, or plot it in white on blue paper.
 `trail-4` for the meltwater on the way there.
 
 ## What's proved
-These are about the ledger in src/ledger.stet, from which the drawing takes its lengths.
+These hold for every seed and weather that gives a drawing. None of them is about where a stroke
+lands, since no geometry is proved.
+
+**His line,** in the ledger from which the drawing takes its lengths:
 - Base, middle, head and trail always add up to the 2000 mm that he left home with, and so do the
   numbers that are handed to each column of the schedule.
-- The trail gains exactly what the sunny stretches take. Shady ones change nothing, and no ball grows.
-- The head always has some line left. That a walk doesn't ask for more than he has is checked on
-  every call.
+- The trail gains exactly what the stretches marked as sunny take, and a run of shady ones changes
+  nothing. Marking them is only tested.
+- He sets off with all of it, and no ball is larger than it was at the stop before.
+- No walk asks for as much line as he has. At least 25 mm is left at every stop, and some of that is
+  head.
+
+**The sun:**
+- Every call that casts or hatches a shadow, for his route or anywhere on the sheet, is given that
+  street's one sun. That it casts them in the right place, and that none is left out or drawn some
+  other way, is only tested.
+
+The compiler also checks that making a drawing from a seed and a weather uses no clock, file or fresh
+randomness.
 
 ## What's only tested
-All of the geometry is tested, on generated seeds, and none of it is proved.
-- The spirals and trails are as long as the ledger says. test/measure.py measures them again in
-  finished SVG files, where they add up to within 0.2 mm at every stop.
-- The stretches that count as sunny are the ones outside the shadows, the route has no gaps, and
-  neither furniture nor lettering covers the trail.
-- A solid's shadow falls where a ray to the sun would hit it. A street has one sun, which casts them all.
-- The SVG holds only unfilled strokes, inside the border, and the same options give the same file.
+Most of these are tried on finished sheets from generated seeds, by reading the lettering back from
+its strokes and measuring the rest.
+- The spirals and trails are as long as the schedule says, row by row and stop by stop.
+  test/measure.py measures them again in SVG files, where they add up to within 0.2 mm at every stop.
+- The stretches that count as sunny are the ones outside the shadows, by a separate model of the
+  shade. The van shelters him until it leaves, and he starts to melt where he waited.
+- All hatching lies in a shadow of the sun that the test stick shows, and the lettered altitude and
+  bearing are that sun's. No shadow of the furniture, either van, him or what he drops is missing,
+  going by a few places in each part that are in clear view. A part too thin for the hatching to be
+  sure of crossing isn't tried.
+- The runaway head, the carrot, a lost hat and what arrives each have dimension arrows and a true
+  figure. Each stop has a numbered callout, with its own caption and a leader to him.
+- The title block has the true seed, weather and attendance, and its seed and weather draw the same
+  file again.
+- The route has no gaps, and neither furniture nor lettering covers the trail.
+- The SVG holds only unfilled strokes, inside the border.
 
-Each run also checks that the trail fits in the open, and tries another street from the same seed if
-it doesn't. Most streets do, and the program would stop with an error after 200 that didn't.
+## What's checked as it runs
+It isn't proved that every seed gives a drawing. If one of these failed, the program would stop with
+an error and draw nothing.
+- It tries another street from the same seed if the trail doesn't fit in the open, and gives up after
+  200. About two in three fit, and a test fails if that drops below one in three.
+- There has to be room on the sheet for each callout and dimension.
+- The geometry checks what it takes for granted, such as that a length is finite and a shape has area.
+
+slow/seeds.sh draws and measures 2,000 walks, in a few minutes.
