@@ -1,12 +1,10 @@
 // These tests read finished sheets, and check what's lettered against what's drawn.
-import arrays
 import ./geometry { Rect, length }
 import ./sheets { Sheet }
 import ./street
 
 const border = Rect { left: 10, top: 10, right: 584, bottom: 410 }
 const schedule_right = 310.0
-const row_names = ["STOP", "PLACE", "HEAD", "MIDDLE", "BASE", "TRAIL", "TOTAL"]
 
 // Returns a row of the schedule, having checked that each entry is under its stop's number.
 fn schedule_row(sheet: Sheet, name: Str) -> List<Text> {
@@ -21,8 +19,10 @@ fn schedule_row(sheet: Sheet, name: Str) -> List<Text> {
 }
 
 fn expect_schedule_to_match_the_ink(sheet: Sheet) {
-  [stops, places, heads, middles, bases, trails, totals] =
-    arrays.map(row_names, name => schedule_row(sheet, name))
+  (stops, places) = (schedule_row(sheet, "STOP"), schedule_row(sheet, "PLACE"))
+  (heads, middles) = (schedule_row(sheet, "HEAD"), schedule_row(sheet, "MIDDLE"))
+  (bases, trails) = (schedule_row(sheet, "BASE"), schedule_row(sheet, "TRAIL"))
+  totals = schedule_row(sheet, "TOTAL")
   var trail = 0.0
   for at, visit in sheet.walk.visits {
     stop = at + 1
