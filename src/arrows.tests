@@ -164,3 +164,13 @@ test "lettering doesn't rub out an arrowhead on a crowded sheet" {
   (seed, weather) = each((45, Weather.brisk), (239, Weather.scorching))
   expect_annotations(Sheet(seed, weather))
 }
+
+// The leader of stop 7 went behind the caption of stop 6, which then seemed to point to both.
+test "a leader runs unbroken from its own caption" {
+  sheet = Sheet(9828, :brisk)
+  caption = sheet.page.line("MAJORITY").box.grown(15)
+  expect sheet.strokes("dimensions").any(stroke => {
+    [tail, tip] = stroke else return false
+    caption.has(tail) and sheet.spirals(7).any(spiral => is_on_rim(tip, spiral))
+  })
+}
