@@ -3,25 +3,34 @@ import random
 import ./captions
 import ./commute { Weather }
 import ./convex { Convex }
-import ./geometry { Point, Rect, Stroke, distance, line, xy }
+import ./geometry { Point, Rect, Stroke, distance, length, line, resample, xy }
 import ./losses { Item }
+import ./reader { Line }
 import ./sheets { Sheet, center }
 import ./snowman { Pose }
 
 const across = xy(1, 0)
 const down = xy(0, 1)
 
-// `backward` is the unit vector from the tip toward the tail.
-data Arrow { tip: Point, backward: Point }
+// `tail` is where someone gets to by following the ink back from the tip, and `backward` is the
+// unit vector in which the arrowhead sends them.
+data Arrow { tip: Point, tail: Point, backward: Point }
 
 // Only an arrowhead that's whole counts, with its shaft drawn up to the tip.
 fn find_arrows(sheet: Sheet) -> List<Arrow> {
   strokes = sheet.strokes("dimensions")
   strokes.filter_map(stroke => {
     [tip, one_side, other_side, end] = stroke else return none
-    has_shaft = strokes.any(shaft => shaft.size == 2 and distance(shaft[1], tip) < 1e-6)
-    if distance(tip, end) > 1e-6 or not has_shaft { return none }
-    Arrow { tip, backward: (one_side.mix(other_side, 0.5) - tip).normalize_or_zero() }
+    if distance(tip, end) > 1e-6 { return none }
+
+    backward = (one_side.mix(other_side, 0.5) - tip).normalize_or_zero()
+    shaft = try strokes.first_where(shaft => {
+      shaft.size == 2
+        and distance(shaft[1], tip) < 1e-6
+        and distance((shaft[0] - tip).normalize_or_zero(), backward) < 1e-6
+    })
+
+    Arrow { tip, tail: shaft[0], backward }
   })
 }
 
@@ -29,14 +38,19 @@ fn passes_through(from: Point, to: Point, box: Rect) -> Bool {
   not convex.inside([line(from, to)], [Convex.of(box)]).is_empty()
 }
 
-fn Arrow.comes_from(self, box: Rect) -> Bool { passes_through(@tip, @tip + @backward * 700, box) }
+// Returns the space around this row of lettering, and the rows just above and below it.
+fn block_around(sheet: Sheet, row: Line) -> Rect {
+  rows = sheet.page.lines.filter(other => other.box.touches(row.box.grown(2)))
+  Rect.around(rows.flat_map(other => other.box.corners())).grown(1.2)
+}
 
-// Returns the tips of two arrows that point away from each other and end level with a and b.
+// Returns the tips of two arrows that start from one point, and end level with a and b.
 fn span(arrows: [Arrow], a: Point, b: Point, axis: Point) -> (Point, Point)? {
   for one in arrows.filter(arrow => (arrow.tip - a).dot(axis).abs() < 0.01) {
     for other in arrows.filter(arrow => (arrow.tip - b).dot(axis).abs() < 0.01) {
       inward = (other.tip - one.tip).normalize_or_zero()
       if inward.cross(axis).abs() < 1e-6
+          and distance(one.tail, other.tail) < 1e-6
           and distance(one.backward, inward) < 1e-6
           and distance(other.backward, -inward) < 1e-6 {
         return (one.tip, other.tip)
@@ -45,6 +59,17 @@ fn span(arrows: [Arrow], a: Point, b: Point, axis: Point) -> (Point, Point)? {
   }
 
   none
+}
+
+// A line leads from just beside what's measured to the tip of its arrow. Only the dimension's own
+// lettering may interrupt it.
+fn expect_extension_line(sheet: Sheet, measured: Point, tip: Point, own_lettering: Rect) {
+  start = measured + (tip - measured).normalize_or_zero() * 1.5
+  strokes = sheet.strokes("dimensions").filter(stroke => stroke.size == 2)
+  for point in resample([start, tip], 50) {
+    expect own_lettering.has(point)
+      or strokes.any(ink => distance(ink[0], point) + distance(point, ink[1]) < length(ink) + 1e-6)
+  }
 }
 
 // Checks that arrows span from a to b along one of the axes, and that the figure which goes with
@@ -58,11 +83,12 @@ fn expect_dimension(sheet: Sheet, label: Str, a: Point, b: Point, axes: [Point])
   (wording, figure) = sheet.page.figure(label)
   expect figure > 0 and figure.is_near(25 * distance(from, to), 0.501)
 
-  nearby = wording.box.grown(14)
-  expect passes_through(from, to, nearby)
-    or arrows.any(
-      arrow => distance(arrow.tip, from.mix(to, 0.5)) < 0.01 and arrow.comes_from(nearby)
-    )
+  block = block_around(sheet, wording)
+  expect passes_through(from, to, wording.box.grown(14))
+    or arrows.any(arrow => distance(arrow.tip, from.mix(to, 0.5)) < 0.01 and block.has(arrow.tail))
+
+  expect_extension_line(sheet, a, from, block)
+  expect_extension_line(sheet, b, to, block)
 }
 
 fn expect_runaway_head_dimensioned(sheet: Sheet) {
@@ -136,9 +162,21 @@ fn expect_callouts(sheet: Sheet) {
 
     callout = Rect.around(balloon.corners() + rows.flat_map(row => row.box.corners())).grown(2)
     expect arrows.any(arrow => {
-      arrow.comes_from(callout)
-        and sheet.spirals(at + 1).any(spiral => is_on_rim(arrow.tip, spiral))
+      callout.has(arrow.tail) and sheet.spirals(at + 1).any(spiral => is_on_rim(arrow.tip, spiral))
     })
+  }
+}
+
+// The notes that have no number each have a leader too.
+fn expect_notes(sheet: Sheet) {
+  (arrows, street) = (find_arrows(sheet), sheet.walk.street)
+  for (row, subject) in [
+    ("AS ASSUMED", street.parked_van.bounds()),
+    ("AS IT TURNED OUT", street.leaving_van.bounds()),
+    ("NOT USED:", Rect.around([street.zebra_crossing()]).grown(20)),
+  ] {
+    block = block_around(sheet, sheet.page.line(row))
+    expect arrows.any(arrow => block.has(arrow.tail) and subject.has(arrow.tip))
   }
 }
 
@@ -148,6 +186,7 @@ fn expect_annotations(sheet: Sheet) {
   expect_loss_dimensioned(sheet, :hat, "HAT TO HEAD")
   expect_height_dimensioned(sheet)
   expect_callouts(sheet)
+  expect_notes(sheet)
 }
 
 test "every stop is called out, and every mishap has a true dimension" (
