@@ -26,7 +26,8 @@
 - He casts a shadow only when he's in the sun. Neither that nor the shadow of something that he dropped
   is any shelter, so the trail may cross those too.
 - Lettering never lies on his spirals or his trail, though a dimension line or a leader may cross them.
-  Nor does it rub out an arrowhead, though the shaft may pass behind it.
+- No leader or dimension goes behind another's lettering, even if that takes a long leader. A
+  dimension's own figure may interrupt its extension lines.
 - Dimensions are in millimetres of street, at 1:25. The schedule is in millimetres of ink.
 - A dimension runs straight across or down the sheet, so the figure for something that he dropped is
   one part of its distance from his face, and not the diagonal.

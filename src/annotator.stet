@@ -15,17 +15,15 @@ const balloon_radius = 3.8
 pub table Worth | cost: F64 {
   ground        | 0.25
   furniture     | 6
-  leader        | 80
   essential     | 1000
 }
 
 // `blanks` are the places where lettering lies, from which everything else should be left out. So
-// they keep off the arrowheads, or a dimension would seem to end where its lettering begins.
+// one annotation's lines keep out of another's blank, or they would seem to start from there.
 pub type Annotator {
   area: Rect,
   columns: Int,
   costs: List<F64>,
-  arrowheads: List<Rect> = [],
   pub readonly lines: List<Stroke> = [],
   pub readonly letters: List<Stroke> = [],
   pub readonly blanks: List<Convex> = [],
@@ -82,19 +80,11 @@ pub fn Annotator.avoid_shapes(edit self, shapes: [Convex], worth: Worth) {
 // One way to draw an annotation: its thin lines, and the box that its lettering would take.
 data Draft { lines: List<Stroke>, box: Rect }
 
-// Of the thin lines, only an arrowhead has corners.
-fn find_arrowheads(lines: [Stroke]) -> List<Rect> {
-  lines.filter_map(stroke => if stroke.size > 2 { Rect.around(stroke) } else { none })
-}
-
-fn Annotator.would_lose_arrowhead(self, lines: [Stroke]) -> Bool {
-  find_arrowheads(lines).any(head => @blanks.any(blank => blank.bounds.touches(head)))
-}
-
 // A thin line can cross nearly anything, but a short one is easier to follow. Returns none if a
-// line leaves the sheet.
+// line leaves the sheet, or goes behind lettering.
 fn Annotator.line_harm(self, lines: [Stroke]) -> F64? {
   if not lines.all(stroke => stroke.all(point => @area.grown(-1).has(point))) { return none }
+  if not convex.inside(lines, @blanks).is_empty() { return none }
   lines.sum(stroke => @cells_along(stroke).sum(cell => 1 + min(@costs[cell], 30) / 4))
 }
 
@@ -105,8 +95,6 @@ fn Annotator.harm(self, draft: Draft) -> F64? {
   // The margin takes in any cell whose corner a stroke cuts without being sampled there.
   cells = @cells_in(draft.box.grown(cell_size / 2))
   if cells.any(cell => @costs[cell] == Worth.essential.cost) { return none }
-  if @arrowheads.any(head => head.touches(draft.box)) { return none }
-  if @would_lose_arrowhead(draft.lines) { return none }
   cells.sum(cell => @costs[cell]) + try @line_harm(draft.lines)
 }
 
@@ -146,8 +134,7 @@ fn Annotator.on_a_leader(self, size: Point, targets: [(Point, F64)]) -> Draft {
 
 fn Annotator.rule(edit self, lines: [Stroke]) {
   @lines.extend(lines)
-  @arrowheads.extend(find_arrowheads(lines))
-  @avoid(lines, :leader)
+  @avoid(lines, :essential)
 }
 
 // Draws the draft's lines, and returns its box, which is now taken.
@@ -212,10 +199,8 @@ fn reach(size: Point, direction: Point) -> F64 { size.dot(direction.abs()) / 2 }
 // With no room to letter a dimension beside its arrows, this draws them, and returns a note whose
 // leader points to where they meet.
 fn Annotator.lettered_apart(edit self, drafts: [Draft], size: Point) -> Draft {
-  on_sheet = drafts.filter(draft => @line_harm(draft.lines) is not none)
-  plainest = on_sheet.min_by(
-    draft => (@would_lose_arrowhead(draft.lines), @line_harm(draft.lines) else F64.infinity())
-  )
+  clear = drafts.filter(draft => @line_harm(draft.lines) is not none)
+  plainest = clear.min_by(draft => @line_harm(draft.lines) else F64.infinity())
   lines = (plainest else panic("a dimension fits on the sheet")).lines
   @rule(lines)
   @on_a_leader(size, [(lines[0][0], 0.0)])
