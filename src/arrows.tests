@@ -213,3 +213,13 @@ test "a leader runs unbroken from its own caption" {
     caption.has(tail) and sheet.spirals(7).any(spiral => is_on_rim(tip, spiral))
   })
 }
+
+// What arrives here is 4.6 mm tall on the paper, and two arrowheads of 3.6 mm made a knot of that.
+test "the smallest arrival's height has two arrowheads that can be told apart" {
+  sheet = Sheet(182, :scorching)
+  figure = sheet.page.figure("HT").0.box.grown(10)
+  [one, other] = sheet.strokes("dimensions")
+      .filter(stroke => stroke.size == 4 and figure.has(stroke[0]) and stroke[1].y == stroke[2].y)
+    else panic("two upright arrowheads are beside the figure")
+  expect not Rect.around(one).touches(Rect.around(other))
+}
