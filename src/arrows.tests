@@ -14,7 +14,7 @@ const down = xy(0, 1)
 
 // `tail` is where someone gets to by following the ink back from the tip, and `backward` is the
 // unit vector in which the arrowhead sends them.
-data Arrow { tip: Point, tail: Point, backward: Point }
+data Arrow { tip: Point, tail: Point, backward: Point, head_length: F64 }
 
 // Only an arrowhead that's whole counts, with its shaft drawn up to the tip.
 fn find_arrows(sheet: Sheet) -> List<Arrow> {
@@ -23,14 +23,15 @@ fn find_arrows(sheet: Sheet) -> List<Arrow> {
     [tip, one_side, other_side, end] = stroke else return none
     if distance(tip, end) > 1e-6 { return none }
 
-    backward = (one_side.mix(other_side, 0.5) - tip).normalize_or_zero()
+    head = one_side.mix(other_side, 0.5) - tip
+    backward = head.normalize_or_zero()
     shaft = try strokes.first_where(shaft => {
       shaft.size == 2
         and distance(shaft[1], tip) < 1e-6
         and distance((shaft[0] - tip).normalize_or_zero(), backward) < 1e-6
     })
 
-    Arrow { tip, tail: shaft[0], backward }
+    Arrow { tip, tail: shaft[0], backward, head_length: head.length() }
   })
 }
 
@@ -180,6 +181,14 @@ fn expect_notes(sheet: Sheet) {
   }
 }
 
+// Every arrow has a head that's large enough to see, and some bare shaft behind that, so it can't
+// run into whatever it starts from.
+fn expect_legible_arrows(sheet: Sheet) {
+  for arrow in find_arrows(sheet) {
+    expect 1.5 < arrow.head_length < distance(arrow.tail, arrow.tip) - 0.5
+  }
+}
+
 fn expect_annotations(sheet: Sheet) {
   expect_runaway_head_dimensioned(sheet)
   expect_loss_dimensioned(sheet, :carrot, "CARROT TO FACE")
@@ -187,6 +196,7 @@ fn expect_annotations(sheet: Sheet) {
   expect_height_dimensioned(sheet)
   expect_callouts(sheet)
   expect_notes(sheet)
+  expect_legible_arrows(sheet)
 }
 
 test "every stop is called out, and every mishap has a true dimension" (
