@@ -51,7 +51,7 @@ its strokes and measuring the rest.
   sure of crossing isn't tried.
 - The runaway head, the carrot, a lost hat and what arrives each have dimension arrows and a true
   figure. Each stop has a numbered callout, with its own caption and a leader to him. None of those
-  lines goes behind another's lettering.
+  lines goes behind another's lettering, and each arrowhead fits on its shaft.
 - The title block has the true seed, weather and attendance, and its seed and weather draw the same
   file again.
 - The route has no gaps, and neither furniture nor lettering covers the trail.

@@ -170,9 +170,9 @@ fn Annotator.write(edit self, text: Str, box: Rect, align: lettering.Align) {
   }
 }
 
-// Returns a line that ends in an arrowhead at `tip`.
+// Returns a line that ends in an arrowhead at `tip`. On a short line, the head is made smaller.
 pub fn arrow(tail: Point, tip: Point) -> List<Stroke> {
-  back = (tail - tip).normalize_or_zero() * 3.6
+  back = (tail - tip).normalize_or_zero() * min(3.6, 0.75 * distance(tail, tip))
   spread = back.perpendicular() * 0.2
   [line(tail, tip), closed([tip, tip + back + spread, tip + back - spread])]
 }
