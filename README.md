@@ -11,29 +11,29 @@ trail behind him, so you can measure both off the drawing and they'll add up.
 
 The seed picks the street, the sun and the mishaps, and is printed in the title block. The weather is
 `brisk`, `mild` or `scorching`, and about a fifth, a tenth or a fortieth of him arrives. Without
-`--weather`, the seed picks that too. It exits with 2 for a bad option, and 1 if it can't save.
+`--weather`, the seed picks that too. About one seed in ten has a different street in other weather.
+It exits with 2 for a bad option, and 1 if it can't save.
 
 Open the file in a browser to see it on blue, or plot it in white on blue paper. It asks for pens of
 0.18, 0.3 and 0.5 mm. Each group of strokes has an id, such as `body-4` for his spirals at stop 4 and
 `trail-4` for the meltwater on the way there.
 
 ## What's proved
-These hold for every seed and weather that gives a drawing. None of them is about where a stroke
-lands, since no geometry is proved.
+These hold for every seed and weather that gives a drawing. They're about the numbers behind it, and
+not the ink. That a stroke is as long as its number, or lands in the right place, is only tested.
 
-**His line,** in the ledger from which the drawing takes its lengths:
-- Base, middle, head and trail always add up to the 2000 mm that he left home with, and so do the
-  numbers that are handed to each column of the schedule.
-- The trail gains exactly what the stretches marked as sunny take, and a run of shady ones changes
-  nothing. Marking them is only tested.
+**His line:**
+- At every stop, base, middle, head and trail add up to the 2000 mm that he left home with. So do
+  the numbers worked out for each column of the schedule.
+- The trail gains exactly what the sunny stretches of his route take, and he loses nothing on a way
+  that's all shade. Telling which stretches are sunny is only tested.
 - He sets off with all of it, and no ball is larger than it was at the stop before.
 - No walk asks for as much line as he has. At least 25 mm is left at every stop, and some of that is
   head.
 
 **The sun:**
-- Every call that casts or hatches a shadow, for his route or anywhere on the sheet, is given that
-  street's one sun. That it casts them in the right place, and that none is left out or drawn some
-  other way, is only tested.
+- Whenever a shadow is cast or hatched, for his route or anywhere on the sheet, the street's one sun
+  is used. That no shadow is left out, or drawn without asking the sun, is only tested.
 
 The compiler also checks that making a drawing from a seed and a weather uses no clock, file or fresh
 randomness.
@@ -62,7 +62,7 @@ It isn't proved that every seed gives a drawing. If one of these failed, the pro
 an error and draw nothing.
 - It tries another street from the same seed if the trail doesn't fit in the open, and gives up after
   200. About two in three fit, and a test fails if that drops below one in three.
-- There has to be room on the sheet for each callout and dimension.
+- There has to be room on the sheet for each callout and dimension, clear of the others' lettering.
 - The geometry checks what it takes for granted, such as that a length is finite and a shape has area.
 
 slow/seeds.sh draws and measures 2,000 walks, in a few minutes.

@@ -1,5 +1,5 @@
-// Accounts for the snowman's line, in whole millimetres of ink. The drawing takes every length from
-// here, and this is the only module that can change one.
+// Accounts for the snowman's line, in whole millimetres of ink. The spirals and the schedule take
+// their lengths from here, and this is the only module that can change one.
 
 pub const line_at_home = 2000
 
