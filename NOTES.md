@@ -5,6 +5,10 @@
   where he touches the ground is, since no lamppost could cover the rest.
 - "White pen on blue paper" and "all pen strokes" pull apart on a screen. The blue is the SVG's CSS
   background and not a shape, so a plotter draws nothing for it, and a few viewers won't show it.
+- Should the sheet have a north arrow? The sun's bearing takes north as down the page, and nothing
+  on the sheet says so. A reader who takes north as up finds it 180 degrees out.
+- Should a dropped thing's dimension give the diagonal? It runs straight across or down the sheet, so
+  its figure is one part of the distance from his face: usually nine tenths, and at worst 45%.
 
 ## Rules that must always hold
 1. No line is lost or invented. At every stop, the line in his body plus the trail so far is the line
@@ -29,5 +33,3 @@
 - No leader or dimension goes behind another's lettering, even if that takes a long leader. A
   dimension's own figure may interrupt its extension lines.
 - Dimensions are in millimetres of street, at 1:25. The schedule is in millimetres of ink.
-- A dimension runs straight across or down the sheet, so the figure for something that he dropped is
-  one part of its distance from his face, and not the diagonal.
