@@ -81,6 +81,14 @@ test "every walk keeps the rules" (seed: Int, weather: Weather) {
   expect_disaster(commute)
 }
 
+// The hat landed just sunward of his route, and its shadow lay right across the meltwater.
+test "he doesn't melt in the shadow of his own dropped hat" {
+  commute = plan(222, :scorching)
+  [hat] = commute.litter.filter(item => item.loss.item is :hat) else panic("he loses his hat")
+  shade = daylight.shadows([hat.prop], commute.street.sun.reach)
+  expect ink(convex.inside(commute.visits.flat_map(visit => visit.trail), shade)) == 0
+}
+
 // `plan` gives up after 200 streets. If even one in three will do, no seed should come to that.
 test "far more streets can be walked than it takes for every seed to find one" {
   set_time_limit(120s)
