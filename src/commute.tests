@@ -14,10 +14,15 @@ fn expect_line_is_kept(commute: Commute) {
 
 // Looks at every point, and doesn't use the clipping that the code relies on.
 fn expect_melting_only_in_sun(commute: Commute) {
+  (street, reach) = (commute.street, commute.street.sun.reach)
+  left_on_sheet = street.scenery + [street.leaving_van] + commute.litter.map(item => item.prop)
+  lasting = daylight.shadows(left_on_sheet, reach)
   for at, visit in commute.visits {
-    shade = daylight.shadows(daylight.shelters(commute, at), commute.street.sun.reach)
+    shade = daylight.shadows(daylight.shelters(commute, at), reach)
     for stroke in visit.trail {
-      expect stroke[1..stroke.size - 1].all(point => not is_shaded(point, shade))
+      for point in stroke[1..stroke.size - 1] {
+        expect not is_shaded(point, shade) and not is_shaded(point, lasting)
+      }
     }
 
     // He gets nowhere in the sun for nothing.
