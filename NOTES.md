@@ -13,7 +13,8 @@
 ## Rules that must always hold
 1. No line is lost or invented. At every stop, the line in his body plus the trail so far is the line
    that he left home with, both in the printed schedule and when the strokes are measured.
-2. He shrinks only in sunlight, and he never grows. No meltwater lies in a shadow that sheltered him.
+2. He shrinks only in sunlight, and he never grows. No meltwater lies in a shadow that sheltered him,
+   or in the shadow of anything that he dropped.
 3. Every shadow agrees with the same sun.
 4. A plotter can draw all of it: nothing but unfilled strokes, lettering included, all on the paper.
 5. Something arrives.
@@ -27,8 +28,7 @@
 - In shade he leaves no trail, and his route is a dashed line that isn't counted.
 - The van is drawn twice. Its shadow where it was parked is dashed, and stops sheltering him when it
   leaves, so the scribble may cross it.
-- He casts a shadow only when he's in the sun. Neither that nor the shadow of something that he dropped
-  is any shelter, so the trail may cross those too.
+- He casts a shadow only when he's in the sun. It's no shelter, so the trail may cross that too.
 - Lettering never lies on his spirals or his trail, though a dimension line or a leader may cross them.
 - No leader or dimension goes behind another's lettering, even if that takes a long leader. A
   dimension's own figure may interrupt its extension lines.

@@ -44,7 +44,8 @@ its strokes and measuring the rest.
 - The spirals and trails are as long as the schedule says, row by row and stop by stop.
   test/measure.py measures them again in SVG files, where they add up to within 0.2 mm at every stop.
 - The stretches that count as sunny are the ones outside the shadows, by a separate model of the
-  shade. The van shelters him until it leaves, and he starts to melt where he waited.
+  shade. The van shelters him until it leaves, and he starts to melt where he waited. No meltwater
+  lies in the shadow of something that he dropped.
 - All hatching lies in a shadow of the sun that the test stick shows, and the lettered altitude and
   bearing are that sun's. No shadow of the furniture, either van, him or what he drops is missing,
   going by a few places in each part that are in clear view. A part too thin for the hatching to be

@@ -168,13 +168,19 @@ fn lay_trail(edit visit: Visit, leg: Leg, obstacles: [Convex], edit rng: Rng) ->
 }
 
 // Leaves each lost item beside the leg on which it fell. Returns none if there's no room for one.
-fn scatter(lost: [Loss], legs: [Leg], visits: [Visit], covers: [Convex]) -> List<Litter>? {
+fn scatter(
+  lost: [Loss],
+  legs: [Leg],
+  visits: [Visit],
+  covers: [Convex],
+  sun: Sun,
+) -> List<Litter>? {
   lines = visits.flat_map(visit => visit.trail + visit.shaded_route)
   var litter = List<Litter>()
   for loss in lost {
     path = legs[loss.missed_at - 1].flat_map(stretch => stretch.path)
     taken = covers + litter.map(earlier => Convex.of(earlier.prop.bounds()))
-    litter.push(try losses.drop(loss, path, taken, lines))
+    litter.push(try losses.drop(loss, path, taken, lines, sun))
   }
 
   litter
@@ -235,7 +241,8 @@ fn attempt(edit rng: Rng, weather: Weather) -> Commute? {
     if not lay_trail(edit visits[at + 1], leg, obstacles, edit rng) { return none }
   }
 
-  Commute { street, weather, litter: try scatter(lost, legs, visits, covers), visits }
+  litter = try scatter(lost, legs, visits, covers, street.sun)
+  Commute { street, weather, litter, visits }
 }
 
 // Tries the seed's streets in turn, and most will do. Without a forecast, the seed picks the

@@ -6,6 +6,7 @@ import ./geometry { Point, Stroke, distance, length, resample, steps_in, xy }
 import ./props { Prop }
 import ./scenes { Stop }
 import ./snowman { Headgear, Pose }
+import ./sun { Sun }
 
 pub type Item = carrot | hat
 
@@ -57,22 +58,30 @@ fn lying(loss: Loss, foot: Point, has_pigeon: Bool) -> Litter {
   Litter { loss, spot, prop }
 }
 
-fn has_room(litter: Litter, obstacles: [Convex], trails: [Stroke]) -> Bool {
+// Its shadow has to miss the trails too, or he would seem to have melted in the shade.
+fn has_room(litter: Litter, obstacles: [Convex], trails: [Stroke], sun: Sun) -> Bool {
   room = litter.prop.bounds().grown(1.5)
   not obstacles.any(obstacle => obstacle.bounds.touches(room))
     and not trails.any(trail => trail.any(drip => room.has(drip)))
+    and convex.inside(trails, sun.shadows(litter.prop)).is_empty()
 }
 
 // Drops the item beside `route`, as near to its middle as there's room. Returns none if everywhere
 // is taken by an obstacle or a trail. A carrot attracts a pigeon, if that fits too.
-pub fn drop(loss: Loss, route: [Point], obstacles: [Convex], trails: [Stroke]) -> Litter? {
+pub fn drop(
+  loss: Loss,
+  route: [Point],
+  obstacles: [Convex],
+  trails: [Stroke],
+  sun: Sun,
+) -> Litter? {
   course = resample(route, steps_in(length(route), 4))
   middle = course[course.size / 2]
   for has_pigeon in [loss.item is :carrot, false] {
     for point in course.sorted_by(point => distance(point, middle)) {
       for offset in [xy(0, 10), xy(0, -6), xy(0, 17), xy(0, -12), xy(-12, 0), xy(28, 0)] {
         litter = lying(loss, point + offset, has_pigeon)
-        if has_room(litter, obstacles, trails) { return litter }
+        if has_room(litter, obstacles, trails, sun) { return litter }
       }
     }
   }
@@ -100,19 +109,21 @@ test "he keeps his hat on about four walks in five" {
   expect 750 < walks.count(lost => not lost.any(loss => loss.item is :hat)) < 850
 }
 
+const test_sun = Sun { reach: xy(0.5, 0.4) }
+
 test "a carrot isn't dropped on the trail, or where there's no room" {
   loss = Loss { item: :carrot, missed_at: 1 }
   route = [xy(0, 0), xy(40, 0)]
   trail = resample([xy(-20, 9), xy(60, 9)], 80)
-  expect (drop(loss, route, [], [trail]) else panic("there's room")).spot.y < 0
+  expect (drop(loss, route, [], [trail], test_sun) else panic("there's room")).spot.y < 0
 
   everywhere = Convex.around(geometry.ellipse(xy(20, 0), 90, 90))
-  expect drop(loss, route, [everywhere], []) is none
+  expect drop(loss, route, [everywhere], [], test_sun) is none
 }
 
 test "nothing is dropped on top of something smaller, such as his head" {
   loss = Loss { item: :carrot, missed_at: 1 }
   head = Convex.around(geometry.ellipse(xy(14, 6), 3, 3))
-  litter = drop(loss, [xy(0, 0), xy(40, 0)], [head], []) else panic("there's room")
+  litter = drop(loss, [xy(0, 0), xy(40, 0)], [head], [], test_sun) else panic("there's room")
   expect not litter.prop.bounds().touches(head.bounds)
 }
