@@ -54,7 +54,7 @@ its strokes and measuring the rest.
   figure. Each stop has a numbered callout, with its own caption and a leader to him. None of those
   lines goes behind another's lettering, and each arrowhead fits on its shaft.
 - The title block has the true seed, weather and attendance, and its seed and weather draw the same
-  file again.
+  file again. About as much of him arrives as is given above for that weather.
 - The route has no gaps, and neither furniture nor lettering covers the trail.
 - The SVG holds only unfilled strokes, inside the border.
 

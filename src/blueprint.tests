@@ -39,6 +39,13 @@ fn expect_schedule_to_match_the_ink(sheet: Sheet) {
 
 fn field(sheet: Sheet, name: Str) -> Text { sheet.page.below(sheet.page.line(name)).text }
 
+// The percentage of him that arrives: about a fifth, a tenth or a fortieth, as README.md says.
+table promised_attendance(weather: Weather) -> (F64, F64) {
+  :brisk     => (15, 22)
+  :mild      => (5.5, 13)
+  :scorching => (1, 4)
+}
+
 fn expect_true_title_block(sheet: Sheet, seed: Int, weather: Weather) {
   expect field(sheet, "SEED") == "{seed}"
   expect field(sheet, "WEATHER").lower_ascii() == weather.name
@@ -48,6 +55,9 @@ fn expect_true_title_block(sheet: Sheet, seed: Int, weather: Weather) {
     else panic("attendance is a percentage")
   arrived = 100 * sheet.ink("body-{sheet.stop_count()}") / sheet.ink("body-1")
   expect attendance.is_near(arrived, 0.0501)
+
+  (least, most) = promised_attendance(weather)
+  expect least < arrived < most
 }
 
 fn expect_his_line_unlettered(sheet: Sheet) {
