@@ -50,6 +50,8 @@ its strokes and measuring the rest.
   bearing are that sun's. No shadow of the furniture, either van, him or what he drops is missing,
   going by a few places in each part that are in clear view. A part too thin for the hatching to be
   sure of crossing isn't tried.
+- He's flattened at the lamppost, and leans into a trot under the ladder. His headgear and his carrot
+  are drawn while he has them, and not afterward.
 - The runaway head, the carrot, a lost hat and what arrives each have dimension arrows and a true
   figure. Each stop has a numbered callout, with its own caption and a leader to him. None of those
   lines goes behind another's lettering, and each arrowhead fits on its shaft.

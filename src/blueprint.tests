@@ -82,3 +82,27 @@ test "the lettering says what's drawn, keeps off his line, and is all inside the
     expect layer.strokes.all(stroke => stroke.all(point => border.grown(1e-6).has(point)))
   }
 }
+
+fn stop_beside(sheet: Sheet, place: Str) -> Int {
+  1
+    + (schedule_row(sheet, "PLACE").find_where(entry => entry == place)
+      else panic("he stops there"))
+}
+
+test "he flattens himself at the lamppost, and leans into a trot under the ladder" (seed: Int) {
+  set_time_limit(120s)
+  sheet = Sheet(seed, :mild)
+  for spiral in sheet.spirals(stop_beside(sheet, "LAMPPOST")) {
+    ball = Rect.around(spiral)
+    expect ball.width() < ball.height() / 2
+  }
+
+  stop = stop_beside(sheet, "LADDER")
+  onward = (sheet.feet(stop).x - sheet.feet(1).x).sign()
+  expect (sheet.face(stop).x - sheet.feet(stop).x) * onward > 8
+
+  ladder = sheet.walk.street.scenery[stop - 1].bounds()
+  expect sheet.spirals(stop).all(
+    spiral => spiral.all(point => ladder.left < point.x < ladder.right and point.y > ladder.top)
+  )
+}

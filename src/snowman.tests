@@ -27,3 +27,13 @@ test "he can be drawn down to his last millimetre" {
 
   expect draw(Ledger.at_home().after([:sun(1999)]), pose).spirals.size == 1
 }
+
+test "his headgear and his carrot are drawn while he has them, and not afterward" {
+  (facing, headgear, has_carrot) = (each(1.0, -1.0), each(Headgear.all), each(true, false))
+  figure = draw(Ledger.at_home(), Pose { feet: xy(100, 100), facing, headgear, has_carrot })
+  (face, radius) = figure.balls[2]
+  (overhead, ahead) = (face - xy(0, radius + 6), face + xy((radius + 5) * facing, 0))
+  covers = figure.prop.sketch.covers
+  expect covers.any(cover => cover.has(overhead)) == (headgear is not :nothing)
+  expect covers.any(cover => cover.has(ahead)) == has_carrot
+}
