@@ -57,7 +57,8 @@ its strokes and measuring the rest.
   lines goes behind another's lettering, and each arrowhead fits on its shaft.
 - The title block has the true seed, weather and attendance, and its seed and weather draw the same
   file again. About as much of him arrives as is given above for that weather.
-- The route has no gaps, and neither furniture nor lettering covers the trail.
+- The route has no gaps, and neither furniture nor lettering covers the trail. The furniture, what he
+  wears and drops, and his dashed way through the shade are drawn wherever they're in clear view.
 - The SVG holds only unfilled strokes, inside the border.
 
 ## What's checked as it runs

@@ -75,12 +75,14 @@ fn Ink.is_near(self, point: Point, radius: F64) -> Bool {
 // What may be drawn in place of hatching: whatever stands in front of it, and the annotations.
 data Foreground { shapes: List<Convex>, thin_lines: Ink }
 
-fn Foreground.new(sheet: Sheet) -> Foreground {
+fn things_on(sheet: Sheet) -> List<Prop> {
   walk = sheet.walk
-  things = walk.street.all_props()
+  walk.street.all_props()
     + walk.visits.map(visit => visit.figure.prop)
     + walk.litter.map(item => item.prop)
+}
 
+fn Foreground.new(sheet: Sheet) -> Foreground {
   // A callout's blank is as wide as its widest row, and takes in its balloon.
   wording =
     sheet.page.lines.map(line => line.box) + sheet.page.shapes.map(shape => Rect.around(shape))
@@ -90,7 +92,7 @@ fn Foreground.new(sheet: Sheet) -> Foreground {
   })
 
   Foreground {
-    shapes: things.flat_map(thing => thing.sketch.covers) + blanks,
+    shapes: things_on(sheet).flat_map(thing => thing.sketch.covers) + blanks,
     thin_lines: Ink(sheet.strokes("dimensions")),
   }
 }
@@ -178,6 +180,27 @@ test "on a sheet with room to spare, each thing's shadow is in view to be checke
   for thing in sheet.walk.street.all_props() + lightly_hatched(sheet, reach) {
     places = foreground.places_in_view(daylight.shadows([thing], reach), reach, 1.6)
     expect places.is_empty() == thing.solids.is_empty()
+  }
+}
+
+test "everything in the street is drawn, and so is his way through the shade" (
+  seed: Int,
+  weather: Weather,
+) {
+  set_time_limit(120s)
+  sheet = Sheet(seed, weather)
+  foreground = Foreground(sheet)
+  outlines = Ink(sheet.strokes("furniture"))
+  for thing in things_on(sheet) {
+    others = foreground.shapes.filter(shape => not thing.sketch.covers.has(shape))
+    for stroke in thing.sketch.strokes {
+      expect outlines.is_near(stroke[0], 0.01) or convex.clearance(stroke[0], others, 2.5) < 2.5
+    }
+  }
+
+  dashes = Ink(sheet.strokes("shaded-route"))
+  for stroke in sheet.walk.visits.flat_map(visit => visit.shaded_route) {
+    expect stroke.all(point => dashes.is_near(point, 1) or foreground.may_hide(point))
   }
 }
 
