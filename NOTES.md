@@ -9,6 +9,13 @@
   on the sheet says so. A reader who takes north as up finds it 180 degrees out.
 - Should a dropped thing's dimension give the diagonal? It runs straight across or down the sheet, so
   its figure is one part of the distance from his face: usually nine tenths, and at worst 45%.
+- Should he melt while he skirts a shadow? He doesn't, within 0.6 mm of one. That lets him off about
+  4 mm of sunny paper on a usual walk, and up to 25. Charging for it would need a trail with no room
+  to wriggle, or a route that keeps farther off.
+- Should his own shadow be drawn? It is where he stands in the sun, so every sheet has some meltwater
+  on that light hatching. The alternative is a snowman who casts no shadow.
+- Must what arrives still be three spirals? In about a quarter of scorching walks, his base or his
+  middle has melted away altogether. Only his head is sure to last.
 
 ## Rules that must always hold
 1. No line is lost or invented. At every stop, the line in his body plus the trail so far is the line
