@@ -99,6 +99,8 @@ fn exposure(path: Stroke, shade: [Convex], weather: Weather) -> Stretch {
 }
 
 fn find_legs(street: Street, poses: [Pose], weather: Weather) -> List<Leg> {
+  claim every Sun.cast(caster, _, _) returned _ { identical(caster, street.sun) }
+
   obstacles = fixed_obstacles(street) + room_for_figures(street, poses)
   var legs = List<Leg>()
   for (has_van_left, first, last) in [
@@ -175,6 +177,8 @@ fn scatter(
   covers: [Convex],
   sun: Sun,
 ) -> List<Litter>? {
+  claim every Sun.cast(caster, _, _) returned _ { identical(caster, sun) }
+
   lines = visits.flat_map(visit => visit.trail + visit.shaded_route)
   var litter = List<Litter>()
   for loss in lost {

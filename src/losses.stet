@@ -75,6 +75,8 @@ pub fn drop(
   trails: [Stroke],
   sun: Sun,
 ) -> Litter? {
+  claim every Sun.cast(caster, _, _) returned _ { identical(caster, sun) }
+
   course = resample(route, steps_in(length(route), 4))
   middle = course[course.size / 2]
   for has_pigeon in [loss.item is :carrot, false] {

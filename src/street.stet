@@ -110,6 +110,8 @@ pub fn Street.van_stop(self) -> Int {
 
 // The shadows that shelter him, which depend on whether the van has driven off yet.
 pub fn Street.shade(self, has_van_left: Bool) -> List<Convex> {
+  claim every Sun.cast(caster, _, _) returned _ { identical(caster, @sun) }
+
   van = if has_van_left { @leaving_van } else { @parked_van }
   @scenery.flat_map(prop => @sun.shadows(prop)) + @sun.shadows(van)
 }

@@ -16,7 +16,11 @@ fn Sun.shadow(self, solid: Solid) -> Convex {
   Convex.around(front + front.map(point => point + backward * solid.depth))
 }
 
-pub fn Sun.shadows(self, prop: Prop) -> List<Convex> { prop.solids.map(solid => @shadow(solid)) }
+pub fn Sun.shadows(self, prop: Prop) -> List<Convex> {
+  claim every Sun.cast(caster, _, _) returned _ { identical(caster, self) }
+
+  prop.solids.map(solid => @shadow(solid))
+}
 
 // In degrees above the horizon.
 pub fn Sun.altitude(self) -> F64 { (1 / @reach.length()).atan().to_degrees() }
