@@ -1,21 +1,10 @@
 # Notes
 
 ## Open questions
-- The spec doesn't say how much of him a shadow has to cover. He counts as in shade when the point
-  where he touches the ground is, since no lamppost could cover the rest.
-- "White pen on blue paper" and "all pen strokes" pull apart on a screen. The blue is the SVG's CSS
-  background and not a shape, so a plotter draws nothing for it, and a few viewers won't show it.
 - Should the sheet have a north arrow? The sun's bearing takes north as down the page, and nothing
   on the sheet says so. A reader who takes north as up finds it 180 degrees out.
 - Should a dropped thing's dimension give the diagonal? It runs straight across or down the sheet, so
   its figure is one part of the distance from his face: usually nine tenths, and at worst 45%.
-- Should he melt while he skirts a shadow? He doesn't, within 0.6 mm of one. That lets him off about
-  4 mm of sunny paper on a usual walk, and up to 25. Charging for it would need a trail with no room
-  to wriggle, or a route that keeps farther off.
-- Should his own shadow be drawn? It is where he stands in the sun, so every sheet has some meltwater
-  on that light hatching. The alternative is a snowman who casts no shadow.
-- Must what arrives still be three spirals? In about a quarter of scorching walks, his base or his
-  middle has melted away altogether. Only his head is sure to last.
 
 ## Rules that must always hold
 1. No line is lost or invented. At every stop, the line in his body plus the trail so far is the line
@@ -31,12 +20,15 @@
 - Every walk has the lamppost, the ladder, the van, the runaway head and the dropped carrot. The other
   shelters are drawn from a catalogue. About one walk in five loses the hat and arrives under a pigeon.
 - Only the three spirals are his line. His hat, coal, twigs, carrot and briefcase aren't counted.
+- He's in shade when the point where he touches the ground is.
 - He doesn't melt on a sunny stretch that stays within 0.6 mm of a shadow, since no trail would fit.
+- His base or his middle may melt away altogether. His head always arrives.
 - In shade he leaves no trail, and his route is a dashed line that isn't counted.
 - The van is drawn twice. Its shadow where it was parked is dashed, and stops sheltering him when it
   leaves, so the scribble may cross it.
-- He casts a shadow only when he's in the sun. It's no shelter, so the trail may cross that too.
+- His own shadow is drawn where he stands in the sun. It's no shelter, so the trail may cross it too.
 - Lettering never lies on his spirals or his trail, though a dimension line or a leader may cross them.
 - No leader or dimension goes behind another's lettering, even if that takes a long leader. A
   dimension's own figure may interrupt its extension lines.
 - Dimensions are in millimetres of street, at 1:25. The schedule is in millimetres of ink.
+- The blue is the SVG's CSS background and not a shape, so a plotter doesn't draw it.
