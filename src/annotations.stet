@@ -1,6 +1,6 @@
 // Records the walk solemnly, in callouts and dimensions.
 import random { Rng }
-import ./annotator { Annotator }
+import ./annotator { Annotator, Extent }
 import ./captions
 import ./commute { Commute, Visit }
 import ./convex { Convex }
@@ -11,16 +11,25 @@ import ./street { scale, view }
 const across = xy(1, 0)
 const down = xy(0, 1)
 
-// Returns the distance from a to b along the axis, in millimetres of street.
-fn in_street(a: Point, b: Point, axis: Point) -> Text {
-  ((b - a).dot(axis).abs() * scale).to_fixed(0)
+// Returns the extent's length, in millimetres of street.
+fn in_street(extent: Extent) -> Text {
+  ((extent.b - extent.a).dot(extent.axis).abs() * scale).to_fixed(0)
 }
 
-fn measure(edit notes: Annotator, a: Point, b: Point, axis: Point, label: Str, comment: Str = "") {
-  notes.dimension(a, b, axis, "{label} {in_street(a, b, axis)}{comment}")
+// Its figure is lettered between `label` and `comment`.
+data Dimension { extent: Extent, label: Text, comment: Text = "" }
+
+fn measure(edit notes: Annotator, dimension: Dimension) {
+  Dimension { extent, label, comment } = dimension
+  notes.dimension(extent, "{label} {in_street(extent)}{comment}")
 }
 
-fn measure_loss(edit notes: Annotator, litter: Litter, visit: Visit) {
+fn lead_dimension(visit: Visit) -> Dimension {
+  extent = Extent { a: visit.figure.balls[0].0, b: visit.figure.face, axis: across }
+  Dimension { extent, label: "HEAD LEADS BY" }
+}
+
+fn loss_dimension(litter: Litter, visit: Visit) -> Dimension {
   label = match litter.loss.item {
     :carrot => "CARROT TO FACE"
     :hat => "HAT TO HEAD"
@@ -28,16 +37,17 @@ fn measure_loss(edit notes: Annotator, litter: Litter, visit: Visit) {
 
   apart = (visit.figure.face - litter.spot).abs()
   axis = if apart.x > apart.y / 2 { across } else { down }
-  measure(edit notes, litter.spot, visit.figure.face, axis, label, "/(SHOULD BE 0)")
+  extent = Extent { a: litter.spot, b: visit.figure.face, axis }
+  Dimension { extent, label, comment: "/(SHOULD BE 0)" }
 }
 
-fn crown(visit: Visit) -> Point {
-  xy(visit.figure.face.x, Rect.around(visit.figure.spirals.flat_map(spiral => spiral)).top)
+fn height(visit: Visit) -> Extent {
+  crown = xy(visit.figure.face.x, Rect.around(visit.figure.spirals.flat_map(spiral => spiral)).top)
+  Extent { a: visit.stop.feet, b: crown, axis: down }
 }
 
-fn measure_height(edit notes: Annotator, first: Visit, last: Visit) {
-  was = in_street(first.stop.feet, crown(first), down)
-  measure(edit notes, last.stop.feet, crown(last), down, "HT", "/(WAS {was})")
+fn height_dimension(first: Visit, last: Visit) -> Dimension {
+  Dimension { extent: height(last), label: "HT", comment: "/(WAS {in_street(height(first))})" }
 }
 
 // Returns an annotator that knows what's already on the sheet.
@@ -67,14 +77,13 @@ pub fn annotate(commute: Commute, edit rng: Rng) -> Annotator {
   (street, visits) = (commute.street, commute.visits)
   var notes = survey(commute)
 
-  // Dimensions go first, since they have fewer places to choose from.
-  for visit in visits {
-    if visit.stop.episode is :overtaking {
-      measure(edit notes, visit.figure.balls[0].0, visit.figure.face, across, "HEAD LEADS BY")
-    }
-  }
+  leads = visits.filter(visit => visit.stop.episode is :overtaking).map(lead_dimension)
+  mishaps = leads + commute.litter.map(item => loss_dimension(item, visits[item.loss.missed_at]))
+  arrival = height_dimension(visits[0], visits[visits.size - 1])
+  for dimension in mishaps + [arrival] { notes.keep_room_for(dimension.extent) }
 
-  for item in commute.litter { measure_loss(edit notes, item, visits[item.loss.missed_at]) }
+  // Dimensions go first, since they have fewer places to choose from.
+  for mishap in mishaps { measure(edit notes, mishap) }
 
   // The last caption matters most, so it has first pick.
   for turn in 0..visits.size {
@@ -83,7 +92,7 @@ pub fn annotate(commute: Commute, edit rng: Rng) -> Annotator {
     notes.call_out(at + 1, captions.choose(visit, edit rng), visit.figure.balls)
   }
 
-  measure_height(edit notes, visits[0], visits[visits.size - 1])
+  measure(edit notes, arrival)
   notes.call_out(none, "VAN,/AS ASSUMED", [(street.parked_van.on_paper(xy(30, 40)), 1.0)])
   notes.call_out(none, "VAN,/AS IT TURNED OUT", [(street.leaving_van.on_paper(xy(44, 22)), 1.0)])
   notes.call_out(none, "DIRECT ROUTE./NOT USED:/NO SHADE", [

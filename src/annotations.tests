@@ -27,7 +27,8 @@ test "lettering keeps clear where the scribble leaves no room nearby" {
 
 test "a dimension gives the distance in the street, not on the paper" {
   var measured = Annotator.new(view), expected = Annotator.new(view)
-  measure(edit measured, xy(150, 90), xy(100, 100), across, "HEAD LEADS BY")
-  expected.dimension(xy(150, 90), xy(100, 100), across, "HEAD LEADS BY 1250")
+  extent = Extent { a: xy(150, 90), b: xy(100, 100), axis: across }
+  measure(edit measured, Dimension { extent, label: "HEAD LEADS BY" })
+  expected.dimension(extent, "HEAD LEADS BY 1250")
   expect measured.letters == expected.letters
 }

@@ -18,12 +18,16 @@ pub table Worth | cost: F64 {
   essential     | 1000
 }
 
+// What a dimension measures: the distance from a to b along `axis`, which is a unit vector.
+pub data Extent { a: Point, b: Point, axis: Point }
+
 // `blanks` are the places where lettering lies, from which everything else should be left out. So
 // one annotation's lines keep out of another's blank, or they would seem to start from there.
 pub type Annotator {
   area: Rect,
   columns: Int,
   costs: List<F64>,
+  awaited: List<Extent> = [],  // the dimensions that are still to be drawn
   pub readonly lines: List<Stroke> = [],
   pub readonly letters: List<Stroke> = [],
   pub readonly blanks: List<Convex> = [],
@@ -98,9 +102,24 @@ fn Annotator.harm(self, draft: Draft) -> F64? {
   cells.sum(cell => @costs[cell]) + try @line_harm(draft.lines)
 }
 
+// Returns whether every awaited dimension could still be drawn, with lettering in this box.
+fn Annotator.leaves_room(self, box: Rect) -> Bool {
+  @awaited.all(extent => extent.placings().any(placing => {
+    @line_harm(placing.lines) is not none
+      and convex.inside(placing.lines, [Convex.of(box)]).is_empty()
+  }))
+}
+
 fn Annotator.least_harmful(self, drafts: [Draft]) -> Draft? {
-  at = try drafts.find_min_by(draft => @harm(draft) else F64.infinity())
-  if @harm(drafts[at]) is none { none } else { drafts[at] }
+  var best: Draft? = none, least = F64.infinity()
+  for draft in drafts {
+    if @harm(draft) is some(harm) and harm < least and @leaves_room(draft.box) {
+      best = draft
+      least = harm
+    }
+  }
+
+  best
 }
 
 // Returns boxes of this size on a grid around the targets, each with a leader to the nearest one.
@@ -206,23 +225,41 @@ fn Annotator.lettered_apart(edit self, drafts: [Draft], size: Point) -> Draft {
   @on_a_leader(size, [(lines[0][0], 0.0)])
 }
 
-// Dimensions the distance from a to b along `axis`, which is a unit vector.
-pub fn Annotator.dimension(edit self, a: Point, b: Point, axis: Point, text: Str) {
-  size = text_size(text)
-  aside = axis.perpendicular()
-  var drafts = List<Draft>()
+// One place for a dimension: the tips of its arrows, and those arrows with their extension lines.
+data Placing { from: Point, to: Point, lines: List<Stroke> }
+
+fn Extent.placings(self) -> List<Placing> {
+  aside = @axis.perpendicular()
+  var placings = List<Placing>()
 
   // Any farther off, and it would seem to be measuring something else.
   for step in -20..=20 {
-    level = a.mix(b, 0.5).dot(aside) + F64(step) * 2
-    (from, to) = (a + aside * (level - a.dot(aside)), b + aside * (level - b.dot(aside)))
-    if min(distance(a, from), distance(b, to)) < 4 { continue }
+    level = @a.mix(@b, 0.5).dot(aside) + F64(step) * 2
+    (from, to) = (@a + aside * (level - @a.dot(aside)), @b + aside * (level - @b.dot(aside)))
+    if min(distance(@a, from), distance(@b, to)) < 4 { continue }
 
     var lines = arrow(from.mix(to, 0.5), from) + arrow(from.mix(to, 0.5), to)
-    for (point, end) in [(a, from), (b, to)] {
+    for (point, end) in [(@a, from), (@b, to)] {
       outward = (end - point).normalize_or_zero()
       lines.push(line(point + outward * 1.5, end + outward * 2))
     }
+
+    placings.push(Placing { from, to, lines })
+  }
+
+  placings
+}
+
+// Until this extent is dimensioned, no lettering takes the last place for its lines.
+pub fn Annotator.keep_room_for(edit self, extent: Extent) { @awaited.push(extent) }
+
+pub fn Annotator.dimension(edit self, extent: Extent, text: Str) {
+  @awaited.retain(other => other != extent)
+  size = text_size(text)
+  aside = extent.axis.perpendicular()
+  var drafts = List<Draft>()
+  for placing in extent.placings() {
+    Placing { from, to, lines } = placing
 
     // The lettering goes to either side of the line, or failing that on a tail beyond one end.
     middle = from.mix(to, 0.5)

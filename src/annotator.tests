@@ -21,7 +21,7 @@ test "callouts keep off what's essential, off each other, and on the sheet" {
 
 test "a dimension's arrows end level with what it measures" {
   var annotator = Annotator.new(sheet)
-  annotator.dimension(xy(100, 100), xy(160, 110), xy(1, 0), "1500")
+  annotator.dimension(Extent { a: xy(100, 100), b: xy(160, 110), axis: xy(1, 0) }, "1500")
   (first, second) = (annotator.lines[0][1], annotator.lines[2][1])
   expect first.x == 100 and second.x == 160 and first.y == second.y
 }
@@ -30,7 +30,19 @@ test "a dimension stays near what it measures, even if its lettering can't" {
   var annotator = Annotator.new(sheet)
   crowd = box_around(xy(150, 100), xy(150, 120))
   annotator.avoid_shapes([Convex.of(crowd)], :essential)
-  annotator.dimension(xy(150, 95), xy(150, 105), xy(0, 1), "250")
+  annotator.dimension(Extent { a: xy(150, 95), b: xy(150, 105), axis: xy(0, 1) }, "250")
   expect (annotator.lines[0][1].x - 150).abs() <= 40
   expect not annotator.blanks[0].bounds.touches(crowd)
+}
+
+// The extent is at the foot of the sheet, so its arrows can only go above it. The callout's
+// shortest leader would put it just there.
+test "lettering leaves room for a dimension that's still to come" {
+  var annotator = Annotator.new(sheet)
+  annotator.avoid_shapes([Convex.of(Rect { ..sheet, bottom: 186 })], :essential)
+  extent = Extent { a: xy(145, 197), b: xy(155, 197), axis: xy(1, 0) }
+  annotator.keep_room_for(extent)
+  annotator.call_out(none, "RECOGNISES A RELATIVE", [(xy(150, 170), 1.0)])
+  annotator.dimension(extent, "250")
+  expect convex.inside(annotator.lines, annotator.blanks[..1]) == []
 }
