@@ -233,3 +233,23 @@ test "the smallest arrival's height has two arrowheads that can be told apart" {
     else panic("two upright arrowheads are beside the figure")
   expect not Rect.around(one).touches(Rect.around(other))
 }
+
+// These distances were taken off the sheets with a ruler, so each may be out by 1.
+test "a dropped thing's figure is what a ruler finds" {
+  set_time_limit(120s)
+  (seed, weather, label, ruled) = each(
+    (526, Weather.mild, "CARROT TO FACE", 1358.0),
+    (309, Weather.brisk, "CARROT TO FACE", 1472.0),
+    (313, Weather.mild, "HAT TO HEAD", 1098.0),
+    (9, Weather.brisk, "CARROT TO FACE", 1693.0),
+    (222, Weather.scorching, "CARROT TO FACE", 1320.0),
+    (222, Weather.scorching, "HAT TO HEAD", 1302.0),
+    (5007, Weather.scorching, "CARROT TO FACE", 1509.0),
+  )
+  expect Sheet(seed, weather).page.figure(label).1.is_near(ruled, 1)
+}
+
+test "his head's lead is taken across the sheet, and his height upright" {
+  page = Sheet(9, :brisk).page
+  expect page.figure("HEAD LEADS BY").1 == 953 and page.figure("HT").1 == 838
+}
