@@ -73,14 +73,11 @@ fn expect_extension_line(sheet: Sheet, measured: Point, tip: Point, own_letterin
   }
 }
 
-// Checks that arrows span from a to b along one of the axes, and that the figure which goes with
-// them is that distance at 1:25.
-fn expect_dimension(sheet: Sheet, label: Str, a: Point, b: Point, axes: [Point]) {
+// Checks that arrows span from a to b along the axis, with extension lines square to it, and that
+// the figure which goes with them is their length at 1:25. Only level lettering can be read.
+fn expect_dimension(sheet: Sheet, label: Str, a: Point, b: Point, axis: Point) {
   arrows = find_arrows(sheet)
-  spans = axes.filter_map(axis => span(arrows, a, b, axis))
-  expect spans.size == 1
-
-  (from, to) = spans[0]
+  (from, to) = span(arrows, a, b, axis) else panic("arrows span {label}")
   (wording, figure) = sheet.page.figure(label)
   expect figure > 0 and figure.is_near(25 * distance(from, to), 0.501)
 
@@ -96,7 +93,7 @@ fn expect_runaway_head_dimensioned(sheet: Sheet) {
   at = sheet.walk.visits.find_where(visit => visit.stop.episode is :overtaking)
     else panic("his head overtakes him")
   (body, head) = (center(sheet.spirals(at + 1)[0]), sheet.face(at + 1))
-  expect_dimension(sheet, "HEAD LEADS BY", body, head, [across])
+  expect_dimension(sheet, "HEAD LEADS BY", body, head, across)
 
   // It does lead, toward the office.
   expect (head.x - body.x) * (sheet.feet(sheet.stop_count()).x - body.x) > 0
@@ -109,7 +106,14 @@ fn is_worn(item: Item, pose: Pose) -> Bool {
   }
 }
 
-// A loss is measured from the thing on the ground to the first face that's drawn without it.
+// A carrot is one solid, and a hat is a crown and a brim. Any that come after those are a pigeon.
+table solids_in(item: Item) -> Int {
+  :carrot => 1
+  :hat    => 2
+}
+
+// A loss is measured straight from the middle of the thing on the ground to the first face that's
+// drawn without it.
 fn expect_loss_dimensioned(sheet: Sheet, item: Item, label: Str) {
   at = sheet.walk.visits.find_where(visit => not is_worn(item, visit.pose)) else {
     expect item is :hat and not sheet.page.lines.any(wording => wording.text.starts_with(label))
@@ -119,8 +123,12 @@ fn expect_loss_dimensioned(sheet: Sheet, item: Item, label: Str) {
   [litter] = sheet.walk.litter.filter(litter => litter.loss.item == item)
     else panic("what he has lost lies somewhere")
   picture = litter.prop.sketch
-  expect picture.covers[0].has(litter.spot) and sheet.strokes("furniture").has(picture.strokes[0])
-  expect_dimension(sheet, label, litter.spot, sheet.face(at + 1), [across, down])
+  middle = Rect.around(picture.covers[..solids_in(item)].flat_map(cover => cover.corners)).center()
+  expect picture.covers[0].has(middle) and sheet.strokes("furniture").has(picture.strokes[0])
+
+  face = sheet.face(at + 1)
+  expect sheet.page.figure(label).1 == (25 * distance(middle, face)).round()
+  expect_dimension(sheet, label, middle, face, (face - middle) / distance(middle, face))
 }
 
 fn height(sheet: Sheet, stop: Int) -> F64 {
@@ -130,7 +138,7 @@ fn height(sheet: Sheet, stop: Int) -> F64 {
 fn expect_height_dimensioned(sheet: Sheet) {
   last = sheet.stop_count()
   feet = sheet.feet(last)
-  expect_dimension(sheet, "HT", feet, feet - down * height(sheet, last), [down])
+  expect_dimension(sheet, "HT", feet, feet - down * height(sheet, last), down)
   expect sheet.page.below(sheet.page.figure("HT").0).text
     == "(WAS {(25 * height(sheet, 1)).to_fixed(0)})"
 }
