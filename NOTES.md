@@ -3,8 +3,6 @@
 ## Open questions
 - Should the sheet have a north arrow? The sun's bearing takes north as down the page, and nothing
   on the sheet says so. A reader who takes north as up finds it 180 degrees out.
-- Should a dropped thing's dimension give the diagonal? It runs straight across or down the sheet, so
-  its figure is one part of the distance from his face: usually nine tenths, and at worst 45%.
 
 ## Rules that must always hold
 1. No line is lost or invented. At every stop, the line in his body plus the trail so far is the line
@@ -15,6 +13,7 @@
 4. A plotter can draw all of it: nothing but unfilled strokes, lettering included, all on the paper.
 5. Something arrives.
 6. The same seed and weather give the same drawing.
+7. A dropped thing's figure, the length of its arrows and its straight distance from his face agree.
 
 ## Other rules
 - Every walk has the lamppost, the ladder, the van, the runaway head and the dropped carrot. The other
@@ -30,5 +29,9 @@
 - Lettering never lies on his spirals or his trail, though a dimension line or a leader may cross them.
 - No leader or dimension goes behind another's lettering, even if that takes a long leader. A
   dimension's own figure may interrupt its extension lines.
-- Dimensions are in millimetres of street, at 1:25. The schedule is in millimetres of ink.
+- A dropped thing is measured from its middle, not counting any pigeon, to his face at the first stop
+  without it. The arrows are parallel to that line, the extension lines are square to them, and the
+  lettering is level. HEAD LEADS BY is measured across the sheet, and HT upright.
+- No seed may stop drawing for want of room, so lettering never takes a dimension's last place.
+- Dimensions are in whole millimetres of street, at 1:25. The schedule is in millimetres of ink.
 - The blue is the SVG's CSS background and not a shape, so a plotter doesn't draw it.

@@ -35,8 +35,7 @@ fn loss_dimension(litter: Litter, visit: Visit) -> Dimension {
     :hat => "HAT TO HEAD"
   }
 
-  apart = (visit.figure.face - litter.spot).abs()
-  axis = if apart.x > apart.y / 2 { across } else { down }
+  axis = (visit.figure.face - litter.spot).normalize_or_zero()
   extent = Extent { a: litter.spot, b: visit.figure.face, axis }
   Dimension { extent, label, comment: "/(SHOULD BE 0)" }
 }

@@ -215,6 +215,11 @@ pub fn Annotator.call_out(edit self, number: Int?, text: Str, targets: [(Point, 
 // Returns how far a box of this size extends from its center in a direction.
 fn reach(size: Point, direction: Point) -> F64 { size.dot(direction.abs()) / 2 }
 
+// Returns how far a line from the center of such a box runs inside it. On a slant, that's less.
+fn depth(size: Point, direction: Point) -> F64 {
+  min(size.x / direction.x.abs(), size.y / direction.y.abs()) / 2
+}
+
 // With no room to letter a dimension beside its arrows, this draws them, and returns a note whose
 // leader points to where they meet.
 fn Annotator.lettered_apart(edit self, drafts: [Draft], size: Point) -> Draft {
@@ -270,7 +275,7 @@ pub fn Annotator.dimension(edit self, extent: Extent, text: Str) {
 
     for end in [from, to] {
       onward = (end - middle).normalize_or_zero()
-      box = box_around(end + onward * (reach(size, onward) + 6), size)
+      box = box_around(end + onward * (depth(size, onward) + 6), size)
       drafts.push(Draft { lines: lines + [line(end, box.center())], box })
     }
   }
