@@ -170,6 +170,19 @@ test "every shadow on a sheet agrees with its test stick, and none is missing" (
   expect_one_sun(Sheet(seed, weather))
 }
 
+test "the sun's panel gives its bearing, and says where north is" {
+  set_time_limit(120s)
+  (seed, weather, bearing) = each(
+    (9, Weather.brisk, 124.0),
+    (526, Weather.mild, 237.0),
+    (222, Weather.scorching, 227.0),
+    (5007, Weather.scorching, 122.0),
+  )
+  sheet = Sheet(seed, weather)
+  expect degrees(sheet, "BEARING") == bearing
+  expect sheet.page.lines.any(line => line.text == "N" and sun_panel.has(line.box.center()))
+}
+
 // Lettering can cover a small shadow altogether, so the test above can't insist on seeing each one.
 test "on a sheet with room to spare, each thing's shadow is in view to be checked" {
   sheet = Sheet(0, :mild)
