@@ -3,7 +3,7 @@
 import random
 import ./commute { Weather }
 import ./daylight { is_shaded }
-import ./geometry { Point, Rect, distance, length, resample, steps_in, xy }
+import ./geometry { Point, Rect, distance, heading, length, resample, steps_in, xy }
 import ./ledger { Ledger }
 import ./props { Prop }
 import ./scenes { Episode, Signs }
@@ -29,11 +29,23 @@ fn degrees(sheet: Sheet, label: Str) -> F64 {
   figure
 }
 
-// North is down the page, so east is to the left.
+// `letter` is the box of its N, which can only be read if it's upright.
+data NorthArrow { shaft: Stroke, head: Stroke, letter: Rect }
+
+fn find_north_arrow(sheet: Sheet) -> NorthArrow {
+  (letter, rules) = (sheet.page.line("N").box, sheet.strokes("rules"))
+  [shaft] = rules.filter(stroke => stroke.size == 2 and letter.grown(2).has(stroke[1]))
+    else panic("one line ends at the N")
+  [head] = rules.filter(stroke => stroke[0] == shaft[1]) else panic("that line has a head")
+  NorthArrow { shaft, head, letter }
+}
+
+// Lays a protractor on the north arrow. Since y grows down the page, `heading` turns clockwise.
 fn expect_true_angles(sheet: Sheet, reach: Point) {
-  toward_sun = -reach
-  bearing = (-toward_sun.x).atan2(toward_sun.y).to_degrees()
-  expect degrees(sheet, "BEARING").is_near(if bearing < 0 { bearing + 360 } else { bearing }, 0.501)
+  shaft = find_north_arrow(sheet).shaft
+  sighted = (shaft[1] - shaft[0]).rotate(heading(degrees(sheet, "BEARING").to_radians()))
+  expect sighted.cross(-reach).atan2(sighted.dot(-reach)).to_degrees().is_near(0, 0.501)
+  expect 0 <= degrees(sheet, "BEARING") < 360
   expect degrees(sheet, "ALTITUDE").is_near(1.0.atan2(reach.length()).to_degrees(), 0.501)
 }
 
@@ -139,9 +151,29 @@ fn lightly_hatched(sheet: Sheet, reach: Point) -> List<Prop> {
   things
 }
 
+fn expect_plain_north_arrow(sheet: Sheet) {
+  NorthArrow { shaft, head, letter } = find_north_arrow(sheet)
+  (tail, tip) = (shaft[0], shaft[1])
+  expect tip.x == tail.x and tip.y - tail.y >= 8
+  expect head.all(point => point.y <= tip.y) and letter.top > tip.y
+
+  // The stick has no head, and the ray's is 1.5 mm wide.
+  expect Rect.around(head).width() > 3
+
+  // The margin leaves 1 mm of paper between strokes of the boldest pen.
+  room = Rect.around(shaft + head + letter.corners()).grown(1.5)
+  expect room.corners().all(corner => sun_panel.has(corner))
+  others = sheet.layers.flat_map(layer => layer.strokes).filter(stroke => {
+    stroke != shaft and stroke != head and not stroke.all(point => letter.grown(0.01).has(point))
+  })
+
+  expect convex.inside(others, [Convex.of(room)]) == []
+}
+
 fn expect_one_sun(sheet: Sheet) {
   reach = read_reach(sheet)
   expect_true_angles(sheet, reach)
+  expect_plain_north_arrow(sheet)
 
   street = sheet.walk.street
   shade = daylight.shadows(street.scenery + [street.leaving_van], reach)
