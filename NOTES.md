@@ -1,8 +1,7 @@
 # Notes
 
 ## Open questions
-- Should the sheet have a north arrow? The sun's bearing takes north as down the page, and nothing
-  on the sheet says so. A reader who takes north as up finds it 180 degrees out.
+None.
 
 ## Rules that must always hold
 1. No line is lost or invented. At every stop, the line in his body plus the trail so far is the line
@@ -14,6 +13,8 @@
 5. Something arrives.
 6. The same seed and weather give the same drawing.
 7. A dropped thing's figure, the length of its arrows and its straight distance from his face agree.
+8. The lettered bearing, turned clockwise from the drawn north arrow, points directly away from the
+   test stick's shadow, to the nearest degree.
 
 ## Other rules
 - Every walk has the lamppost, the ladder, the van, the runaway head and the dropped carrot. The other
@@ -35,3 +36,5 @@
 - No seed may stop drawing for want of room, so lettering never takes a dimension's last place.
 - Dimensions are in whole millimetres of street, at 1:25. The schedule is in millimetres of ink.
 - The blue is the SVG's CSS background and not a shape, so a plotter doesn't draw it.
+- North is down the page. Its arrow in the SUN panel is at least 8 mm long, with an upright N at its
+  tip. It keeps 1 mm from all else there, frame included, and looks like neither the stick nor its ray.

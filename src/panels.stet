@@ -130,6 +130,15 @@ fn Panels.sun_diagram(edit self, sun: Sun, area: Rect) {
   }
 }
 
+// Points down the page, which is where `Sun.bearing` counts from. It has a corner to itself and a
+// broad, barbed head, so that it isn't taken for the test stick or its ray.
+fn Panels.north_arrow(edit self, area: Rect) {
+  tip = xy(area.left + 6, area.top + 17)
+  @rules.push(line(tip - xy(0, 13), tip))
+  @rules.push(closed([tip, tip + xy(2.2, -6), tip + xy(0, -4), tip + xy(-2.2, -6)]))
+  @write("N", tip + xy(0, 5.1), 3.6, :center)
+}
+
 fn Panels.title_block(edit self, commute: Commute, seed: Int, area: Rect) {
   for (words, drop) in [("THE SNOWMAN", 13.0), ("UNRAVELS TO WORK", 24.5)] {
     @bold.extend(lettering.write(words, xy(area.center().x, area.top + drop), 8, :center))
@@ -162,6 +171,7 @@ pub fn draw(commute: Commute, seed: Int, edit rng: Rng) -> Panels {
   panels.notes(commute.street.sun, notes, edit rng)
   sun = panels.open("SUN (1 OFF)", notes.right, 462)
   panels.sun_diagram(commute.street.sun, sun)
+  panels.north_arrow(sun)
   title = panels.open("GENERAL ARRANGEMENT OF ONE COMMUTE", sun.right, band.right)
   panels.title_block(commute, seed, title)
   panels
