@@ -50,11 +50,15 @@ its strokes and measuring the rest.
   bearing are that sun's. No shadow of the furniture, either van, him or what he drops is missing,
   going by a few places in each part that are in clear view. A part too thin for the hatching to be
   sure of crossing isn't tried.
+- The bearing is true when it's turned clockwise from the north arrow, which points down the page
+  and is clear of all else in the sun's panel.
 - He's flattened at the lamppost, and leans into a trot under the ladder. His headgear and his carrot
   are drawn while he has them, and not afterward.
 - The runaway head, the carrot, a lost hat and what arrives each have dimension arrows and a true
   figure. Each stop has a numbered callout, with its own caption and a leader to him. None of those
   lines goes behind another's lettering, and each arrowhead fits on its shaft.
+- A dropped thing's figure is 25 times its straight distance from his face, and its arrows are
+  parallel to that line and as long.
 - The title block has the true seed, weather and attendance, and its seed and weather draw the same
   file again. About as much of him arrives as is given above for that weather.
 - The route has no gaps, and neither furniture nor lettering covers the trail. The furniture, what he
@@ -67,6 +71,7 @@ an error and draw nothing.
 - It tries another street from the same seed if the trail doesn't fit in the open, and gives up after
   200. About two in three fit, and a test fails if that drops below one in three.
 - There has to be room on the sheet for each callout and dimension, clear of the others' lettering.
+  Lettering is only put where it leaves a place for the arrows of each dimension that's still to come.
 - The geometry checks what it takes for granted, such as that a length is finite and a shape has area.
 
 slow/seeds.sh draws and measures 2,000 walks, in a few minutes.
