@@ -222,8 +222,8 @@ test "lettering doesn't rub out an arrowhead on a crowded sheet" {
   expect_annotations(Sheet(seed, weather))
 }
 
-// In the first, the hat's figure is on a tail at 45 degrees. In the second, the carrot's lettering
-// leaves the hat's arrows just four places, which is the fewest in 20,000 walks.
+// In the first, the hat's figure is on a tail at 45 degrees. In the second, the carrot's dimension
+// and the hat's compete for one gap.
 test "a slanting dimension finds room, and keeps its figure close" {
   (seed, weather) = each((0, Weather.brisk), (722, Weather.scorching))
   expect_annotations(Sheet(seed, weather))
