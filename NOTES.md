@@ -15,6 +15,11 @@ None.
 7. A dropped thing's figure, the length of its arrows and its straight distance from his face agree.
 8. The lettered bearing, turned clockwise from the drawn north arrow, points directly away from the
    test stick's shadow, to the nearest degree.
+9. Put back together, the pieces of `--plot` are the plain sheet. Trim marks aside, every bit of every
+   stroke is on exactly one piece, within 0.002 mm of its place, with its own pen, and there's no more.
+10. Measured over all the pieces, his body at each stop plus the trail so far is still 2000 mm.
+11. A walk's pieces together take at most 32 m of pen-up travel, at any size. Strokes are never joined
+    to save travel, and they're divided only at cuts.
 
 ## Other rules
 - Every walk has the lamppost, the ladder, the van, the runaway head and the dropped carrot. The other
@@ -38,3 +43,9 @@ None.
 - The blue is the SVG's CSS background and not a shape, so a plotter doesn't draw it.
 - North is down the page. Its arrow in the SUN panel is at least 8 mm long, with an upright N at its
   tip. It keeps 1 mm from all else there, frame included, and looks like neither the stick nor its ray.
+- `--plot` takes only a final `.svg` off `--out`, so `--out walk.v2` saves walk.v2-1.svg. It makes no
+  folder, and leaves any higher-numbered pieces of an earlier plot alone.
+- Cuts go by the plain sheet as it's written, to 0.001 mm. A stroke that only touches a cut stays
+  whole. If a part of one lies along a cut, just that part goes to the piece left of it or above it.
+- A piece has no group for a body or a trail that it has none of, even at `a2`.
+- Travel to and from the trim marks counts toward the 32 m.
