@@ -15,8 +15,10 @@ pub table Pen | width: F64 {
 pub data Layer { name: Text, pen: Pen, strokes: List<Stroke> }
 
 // Three places keep the rounding of a long spiral's points from adding up to a length that shows.
+pub fn as_written(point: Point) -> Point { xy(point.x.round_to(3), point.y.round_to(3)) }
+
 fn path_data(stroke: [Point]) -> Text {
-  "M" + stroke.map(point => "{point.x.round_to(3)} {point.y.round_to(3)}").join("L")
+  "M" + stroke.map(as_written).map(point => "{point.x} {point.y}").join("L")
 }
 
 fn group(layer: Layer) -> Html {
