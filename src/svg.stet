@@ -39,6 +39,30 @@ pub fn document(layers: [Layer]) -> Text uses nothing {
   page.text()
 }
 
+// `groups` returns what a pen draws, in order. Plotting programs pick an Inkscape layer by the
+// number that its label begins with.
+pub fn document_by_pen(page: Rect, groups: fn(Pen) -> List<Layer>) -> Text {
+  var layers = List<Html>()
+  for pen in Pen.all {
+    layers.push("""
+      <g id="{pen.name}" inkscape:groupmode="layer" inkscape:label="{Int(pen) + 1} {pen}"
+       stroke-width="{pen.width}">
+      {groups(pen).map(group)}</g>
+
+      """)
+  }
+
+  file: Html = """
+    <svg xmlns="http://www.w3.org/2000/svg" width="{page.right}mm" height="{page.bottom}mm"
+     xmlns:inkscape="http://www.inkscape.org/namespaces/inkscape"
+     viewBox="0 0 {page.right} {page.bottom}" style="background-color:#123f82"
+     fill="none" stroke="#fff" stroke-linecap="round" stroke-linejoin="round">
+    {layers}</svg>
+
+    """
+  file.text()
+}
+
 test "a layer becomes a group of paths" {
   text = document([Layer { name: "kerb", pen: :bold, strokes: [[xy(1, 2), xy(3.14159, 4)]] }])
   expect text.ends_with(
