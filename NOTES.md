@@ -43,8 +43,8 @@ None.
 - The blue is the SVG's CSS background and not a shape, so a plotter doesn't draw it.
 - North is down the page. Its arrow in the SUN panel is at least 8 mm long, with an upright N at its
   tip. It keeps 1 mm from all else there, frame included, and looks like neither the stick nor its ray.
-- `--plot` takes only a final `.svg` off `--out`, so `--out walk.v2` saves walk.v2-1.svg. It makes no
-  folder, and leaves any higher-numbered pieces of an earlier plot alone.
+- `--plot` takes only the extension `.svg` off `--out`, so `--out walk.v2` saves walk.v2-1.svg. It
+  makes no folder, and leaves any higher-numbered pieces of an earlier plot alone.
 - Cuts go by the plain sheet as it's written, to 0.001 mm. A stroke that only touches a cut stays
   whole. If a part of one lies along a cut, just that part goes to the piece left of it or above it.
 - A piece has no group for a body or a trail that it has none of, even at `a2`.

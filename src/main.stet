@@ -1,7 +1,10 @@
 import cli
 import io
+import system
 import ./blueprint
 import ./commute
+import ./pieces { Piece }
+import ./plot
 import ./svg
 
 // Draws a plotter blueprint of a snowman's walk to work, as SVG.
@@ -9,15 +12,35 @@ data Options {
   seed: Int?,                 // which walk to draw; without it, a new one each time
   weather: commute.Weather?,  // how much of him arrives; without it, the seed decides
   out: cli.File?,             // save the drawing here instead of printing it
+  plot: pieces.PaperSize?,    // save it for a plotter, in numbered pieces named after --out
 }
 
 Options is cli.Cli {
-  seed as "-s --seed", weather as "-w --weather", out as "-o --out"
+  seed as "-s --seed", weather as "-w --weather", out as "-o --out", plot as "-p --plot SIZE"
+}
+
+// A path with data in it would be shown as ./walk-1.svg, and wouldn't follow a link as --out does.
+const piece_numbers: [Literal; 4] = ["1", "2", "3", "4"]
+
+fn save_pieces(cut: [Piece], out: system.Setting) {
+  stem = if out.ends_with(".svg") and out.with_extension("") is some(bare) { bare } else { out }
+  for at, piece in cut {
+    path: Path = "{stem}-{piece_numbers[at]}.svg"
+    io.save(path, plot.document(piece))
+    Console.print("{path.display()}: {plot.summary(piece)}")
+  }
 }
 
 fn main() -> u8 {
   options = cli.read<Options>("snowman") catch e { return cli.report(e) }
   seed = options.seed else Random.below(1_000_000)
+  if options.plot is some(size) {
+    out = options.out else return cli.report(cli.invalid("snowman", "--plot needs --out"))
+    cut = pieces.cut_up(blueprint.draw(seed, options.weather), size)
+    save_pieces(cut, out.setting()) catch e { return io.report(1, "snowman: {e}") }
+    return 0
+  }
+
   drawing = svg.document(blueprint.draw(seed, options.weather))
   io.save_or_print(options.out?.path(), add => add(drawing)) catch e {
     return io.report(1, "snowman: {e}")

@@ -24,3 +24,9 @@ fn groups(piece: Piece, pen: Pen) -> List<Layer> {
 pub fn document(piece: Piece) -> Text uses nothing {
   svg.document_by_pen(piece.page, pen => groups(piece, pen))
 }
+
+// Gives the piece's name, and how much ink each pen needs for it.
+pub fn summary(piece: Piece) -> Text {
+  inks = Pen.all.map(pen => "{pen} {(piece.ink(pen) / 1000).to_fixed(1)} m")
+  "{piece.name}, {inks.join(", ")}"
+}

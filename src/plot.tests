@@ -44,6 +44,11 @@ test "a piece has a layer for each pen, and only his line and the trim marks kee
     """
 }
 
+test "ink is given in metres, and always to one decimal place" {
+  sheet = List.filled(4, dash("rules", :fine, 10, 510)) + [dash("border", :bold, 10, 170)]
+  expect summary(pieces.cut_up(sheet, :a2)[0]) == "whole, fine 2.0 m, medium 0.0 m, bold 0.2 m"
+}
+
 fn pen_up_travel(piece: Piece, pen: Pen) -> F64 {
   var at = xy(0, 0), total = 0.0
   for stroke in groups(piece, pen).flat_map(group => group.strokes) {
