@@ -23,6 +23,10 @@ Options is cli.Cli {
 const piece_numbers: [Literal; 4] = ["1", "2", "3", "4"]
 
 fn save_pieces(cut: [Piece], out: system.Setting) {
+  // Nobody is told of a piece that isn't there.
+  claim before Console.print(_) { last io.save returned _ }
+  claim if succeeds { io.save.calls.size == cut.size }
+
   stem = if out.ends_with(".svg") and out.with_extension("") is some(bare) { bare } else { out }
   for at, piece in cut {
     path: Path = "{stem}-{piece_numbers[at]}.svg"
@@ -32,6 +36,12 @@ fn save_pieces(cut: [Piece], out: system.Setting) {
 }
 
 fn main() -> u8 {
+  // All that one run saves is of one walk.
+  claim blueprint.draw.calls.size <= 1
+
+  // The limits allow any file, so this rules out doing anything to one but saving it.
+  claim never uses files except [io.save, io.save_or_print]
+
   options = cli.read<Options>("snowman") catch e { return cli.report(e) }
   seed = options.seed else Random.below(1_000_000)
   if options.plot is some(size) {
