@@ -49,3 +49,4 @@ None.
   whole. If a part of one lies along a cut, just that part goes to the piece left of it or above it.
 - A piece has no group for a body or a trail that it has none of, even at `a2`.
 - Travel to and from the trim marks counts toward the 32 m.
+- `--plot` stops early if its lines go to a pipe that has closed, as with `| head -1`.

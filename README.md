@@ -8,6 +8,7 @@ trail behind him, so you can measure both off the drawing and they'll add up.
     out/snowman > walk.svg                         # a new walk each time
     out/snowman --seed 9 --out walk.svg            # this walk, every time
     out/snowman --seed 7 --weather scorching --out pigeon.svg
+    out/snowman --seed 9 --plot a3 --out walk.svg  # in two pieces, for an A3 plotter
 
 The seed picks the street, the sun and the mishaps, and is printed in the title block. The weather is
 `brisk`, `mild` or `scorching`, and about a fifth, a tenth or a fortieth of him arrives. Without
@@ -17,6 +18,37 @@ It exits with 2 for a bad option, and 1 if it can't save.
 Open the file in a browser to see it on blue, or plot it in white on blue paper. It asks for pens of
 0.18, 0.3 and 0.5 mm. Each group of strokes has an id, such as `body-4` for his spirals at stop 4 and
 `trail-4` for the meltwater on the way there.
+
+## Plotting it in pieces
+`--plot SIZE` (`-p`) saves the walk at full size, in pieces that fit your plotter. It needs `--out`.
+Both `--out walk.svg` and `--out walk` save walk-1.svg, walk-2.svg and so on, and replace any files
+of those names.
+
+| Size | Pieces, from 1 | Page, wide by high |
+|-|-|-|
+| `a2` | whole | 594 by 420 mm |
+| `a3` | left, right | 297 by 420 mm |
+| `a4` | top left, top right, bottom left, bottom right | 297 by 210 mm |
+
+As each piece is saved, a line says how much ink each pen needs for it, not counting trim marks:
+
+    walk-1.svg: left, fine 11.2 m, medium 17.0 m, bold 1.6 m
+
+If a piece can't be saved, it's named on standard error and the command stops with exit 1. The
+earlier pieces stay.
+
+1. **Plot** each file at 100%, with any fitting to the page turned off. It has three Inkscape layers:
+   plot `1 fine` with the 0.18 mm pen, `2 medium` with the 0.3 and `3 bold` with the 0.5, and don't
+   move the paper in between. The strokes are already ordered to keep the pen's travel short. At `a4`
+   the trim marks come within 2 mm of the paper's edge, so check that your plotter reaches that far.
+2. **Trim** each edge that meets another piece. It has a short mark just beyond each end. Lay a ruler
+   through both and cut along it. At `a4` each piece has two such edges, and the first cut takes off
+   one of the other's marks, so score both lines before you cut. `a2` needs no trimming.
+3. **Join** the trimmed edges with no gap or overlap, so that the border and the strokes line up, and
+   tape them from behind. At `a4`, join the top pair and the bottom pair, and then the two rows.
+
+His spirals and trails keep their ids on every piece that has some of them, so he can still be
+audited. The trim marks are in the group `trim`.
 
 ## What's proved
 These hold for every seed and weather that gives a drawing. They're about the numbers behind it, and
@@ -35,8 +67,14 @@ not the ink. That a stroke is as long as its number, or lands in the right place
 - Whenever a shadow is cast or hatched, for his route or anywhere on the sheet, the street's one sun
   is used. That no shadow is left out, or drawn without asking the sun, is only tested.
 
+**The command:**
+- One run draws no more than one walk, so its pieces can't come from two.
+- A piece's line is printed only after a save has succeeded. What's in the file is only tested.
+
 The compiler also checks that making a drawing from a seed and a weather uses no clock, file or fresh
-randomness.
+randomness, and that the command does nothing to files but save them. The limits in package.stet let
+it save anywhere, since they can't name the folder beside `--out`. That it saves only the files named
+above is tested.
 
 ## What's only tested
 Most of these are tried on finished sheets from generated seeds, by reading the lettering back from
@@ -64,6 +102,12 @@ its strokes and measuring the rest.
 - The route has no gaps, and neither furniture nor lettering covers the trail. The furniture, what he
   wears and drops, and his dashed way through the shade are drawn wherever they're in clear view.
 - The SVG holds only unfilled strokes, inside the border.
+- Put back together, the pieces are the plain sheet. test/pieces.py pairs every stroke in their files
+  with one of the sheet's, or with its part between cuts, to within 0.002 mm and with the same pen.
+  It checks the layers, the trim marks, the empty margins and the printed ink too.
+- Over all the pieces, his body and the trail add up to 2000 mm at every stop, to within 0.2 mm.
+- A walk's pieces take at most 32 m of travel with the pen up. It's about 22 m at `a2` and 25 m at
+  `a4`, and the most in 600 walks was 27.1 m.
 
 ## What's checked as it runs
 It isn't proved that every seed gives a drawing. If one of these failed, the program would stop with
@@ -74,4 +118,4 @@ an error and draw nothing.
   Lettering is only put where it leaves a place for the arrows of each dimension that's still to come.
 - The geometry checks what it takes for granted, such as that a length is finite and a shape has area.
 
-slow/seeds.sh draws and measures 2,000 walks, in a few minutes.
+slow/seeds.sh draws and measures 2,000 walks, and rejoins the pieces of 400, in several minutes.
