@@ -107,7 +107,7 @@ its strokes and measuring the rest.
   It checks the layers, the trim marks, the empty margins and the printed ink too.
 - Over all the pieces, his body and the trail add up to 2000 mm at every stop, to within 0.2 mm.
 - A walk's pieces take at most 32 m of travel with the pen up. It's about 22 m at `a2` and 25 m at
-  `a4`, and the most in 600 walks was 27.1 m.
+  `a4`, and the most in nearly 600 walks was 27.1 m.
 
 ## What's checked as it runs
 It isn't proved that every seed gives a drawing. If one of these failed, the program would stop with
