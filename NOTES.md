@@ -1,7 +1,9 @@
 # Notes
 
 ## Open questions
-None.
+- Should `--shortest` be able to take some of his line? The ticket spares only `lettering`, but a ball
+  that has nearly melted can be a 1 mm spiral, as at stop 11 of `--seed 332 --weather scorching`.
+  Leaving that out would break rules 1 and 10, so his spirals and trails are left whole too.
 
 ## Rules that must always hold
 1. No line is lost or invented. At every stop, the line in his body plus the trail so far is the line
@@ -20,6 +22,8 @@ None.
 10. Measured over all the pieces, his body at each stop plus the trail so far is still 2000 mm.
 11. A walk's pieces together take at most 32 m of pen-up travel, at any size. Strokes are never joined
     to save travel, and they're divided only at cuts.
+12. `--shortest` only takes away whole strokes. Every stroke that stays has the same points and the
+    same pen, and none is added. Rules 1 to 11 hold at any setting.
 
 ## Other rules
 - Every walk has the lamppost, the ladder, the van, the runaway head and the dropped carrot. The other
@@ -50,3 +54,9 @@ None.
 - A piece has no group for a body or a trail that it has none of, even at `a2`.
 - Travel to and from the trim marks counts toward the 32 m.
 - `--plot` stops early if its lines go to a pipe that has closed, as with `| head -1`.
+- `--shortest` measures a stroke along its points as they're written, to the nearest 0.01 mm, and a
+  half rounds up, so 0.495 mm stays at 0.5. MM itself isn't rounded, so 0.50 mm goes at 0.501.
+- With `--shortest`, a plain sheet's strokes keep their order, and its groups keep their ids and
+  places even if they're left empty.
+- `--shortest` spares only `lettering` and his line. Signs count as furniture, and the key's samples
+  lose their dashes as the street does.
