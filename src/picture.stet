@@ -91,3 +91,7 @@ pub fn draw(commute: Commute, blanks: [Convex], lanes: [Convex]) -> List<Layer> 
 
   layers
 }
+
+pub fn is_his_line(layer: Layer) -> Bool {
+  layer.name.starts_with("body-") or layer.name.starts_with("trail-")
+}

@@ -1,11 +1,8 @@
 // Makes a piece ready to plot, one pen at a time.
+import ./picture { is_his_line }
 import ./pieces { Piece }
 import ./svg { Layer, Pen }
 import ./travel
-
-fn is_his_line(layer: Layer) -> Bool {
-  layer.name.starts_with("body-") or layer.name.starts_with("trail-")
-}
 
 // The pen has to finish a group before it begins another, so all that needs no group of its own is
 // pooled, to be drawn in any order.
