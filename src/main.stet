@@ -5,18 +5,24 @@ import ./blueprint
 import ./commute
 import ./pieces { Piece }
 import ./plot
+import ./specks
 import ./svg
 
 // Draws a plotter blueprint of a snowman's walk to work, as SVG.
 data Options {
-  seed: Int?,                 // which walk to draw; without it, a new one each time
-  weather: commute.Weather?,  // how much of him arrives; without it, the seed decides
-  out: cli.File?,             // save the drawing here instead of printing it
-  plot: pieces.PaperSize?,    // save it for a plotter, in numbered pieces named after --out
+  seed: Int?,                     // which walk to draw; without it, a new one each time
+  weather: commute.Weather?,      // how much of him arrives; without it, the seed decides
+  out: cli.File?,                 // save the drawing here instead of printing it
+  plot: pieces.PaperSize?,        // save it for a plotter, in numbered pieces named after --out
+  shortest: specks.Shortest = 0,  // leave out strokes shorter than MM millimetres, from 0 to 2
 }
 
 Options is cli.Cli {
-  seed as "-s --seed", weather as "-w --weather", out as "-o --out", plot as "-p --plot SIZE"
+  seed as "-s --seed",
+  weather as "-w --weather",
+  out as "-o --out",
+  plot as "-p --plot SIZE",
+  shortest as "--shortest MM"
 }
 
 // A path with data in it would be shown as ./walk-1.svg, and wouldn't follow a link as --out does.
@@ -35,6 +41,10 @@ fn save_pieces(cut: [Piece], out: system.Setting) {
   }
 }
 
+fn draw(seed: Int, options: Options) -> List<svg.Layer> {
+  specks.leave_out(blueprint.draw(seed, options.weather), options.shortest)
+}
+
 fn main() -> u8 {
   // All that one run saves is of one walk.
   claim blueprint.draw.calls.size <= 1
@@ -46,12 +56,12 @@ fn main() -> u8 {
   seed = options.seed else Random.below(1_000_000)
   if options.plot is some(size) {
     out = options.out else return cli.report(cli.invalid("snowman", "--plot needs --out"))
-    cut = pieces.cut_up(blueprint.draw(seed, options.weather), size)
+    cut = pieces.cut_up(draw(seed, options), size)
     save_pieces(cut, out.setting()) catch e { return io.report(1, "snowman: {e}") }
     return 0
   }
 
-  drawing = svg.document(blueprint.draw(seed, options.weather))
+  drawing = svg.document(draw(seed, options))
   io.save_or_print(options.out?.path(), add => add(drawing)) catch e {
     return io.report(1, "snowman: {e}")
   }

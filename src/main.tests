@@ -1,4 +1,6 @@
 // These tests run the real main on a simulated machine.
+import codec
+import sha256
 import server/scenarios { CommandResult, main_host, read_file, run_command, write_file }
 import ./geometry { xy }
 import ./reader { Page }
@@ -40,8 +42,7 @@ test "without a seed, it draws a new walk each time" with scenarios {
 }
 
 fn read_lettering(drawing: Str) -> Page {
-  group = drawing.cut_text("<g id=\"lettering\"").1 else panic("a drawing has lettering")
-  reader.read_page(group.cut_text("</g>").0.lines().filter_map(row => {
+  reader.read_page(group(drawing, "lettering").lines().filter_map(row => {
     path = try (try row.strip_prefix("<path d=\"M")).strip_suffix("\"/>")
     path.split('L').map(pair => {
       [x, y] = pair.words().filter_map(word => word.to_float()) else panic("a point is two numbers")
@@ -149,5 +150,95 @@ test "the help gives --plot and its sizes" with scenarios {
   with_tool(() => {
     help = run_command("--help").stdout
     for word in ["-p, --plot SIZE", "a2", "a3", "a4"] { expect help.contains(word) }
+  })
+}
+
+fn saved(name: Str) -> Text { read_file(name) else panic("{name} was saved") }
+
+fn group(drawing: Str, id: Str) -> Str {
+  (drawing.cut_text("<g id=\"{id}\"").1 else panic("there's a group {id}")).cut_text("</g>").0
+}
+
+fn strokes_in(drawing: Str) -> Int { drawing.count("<path ") }
+
+// Counts the strokes in each saved file, apart from the trim marks.
+fn saved_strokes() -> List<Int> {
+  saved_files().map(name => {
+    drawing = saved(name)
+    marks = if drawing.contains("id=\"trim\"") { strokes_in(group(drawing, "trim")) } else { 0 }
+    strokes_in(drawing) - marks
+  })
+}
+
+test "--shortest 0.5 leaves out the specks" with scenarios {
+  with_tool(() => {
+    expect run_command("--seed 9 --weather brisk --shortest 0.5 --out walk.svg") == CommandResult {}
+    expect saved_strokes() == [5119]
+    drawing = saved("walk.svg")
+    expect strokes_in(group(drawing, "shadows")) == 1232
+    expect strokes_in(group(drawing, "furniture")) == 1086
+    expect run_command("--seed 9 --weather brisk --shortest 0.5")
+      == CommandResult { stdout: drawing }
+  })
+}
+
+test "--shortest 2 leaves out the dashes too, but not their group" with scenarios {
+  with_tool(() => {
+    expect run_command("--seed 9 --weather brisk --shortest 2 --out walk.svg") == CommandResult {}
+    expect saved_strokes() == [3421] and strokes_in(group(saved("walk.svg"), "lost-shadow")) == 0
+  })
+}
+
+fn fingerprint(drawing: Str) -> Text { codec.hex(sha256.sha256(drawing)[..8]) }
+
+// The fingerprints are of files from before there was a --shortest.
+test "nothing changes without --shortest, or with 0" with scenarios {
+  with_tool(() => {
+    options = "--seed 9 --weather brisk{each("", " --shortest 0")}"
+    expect fingerprint(run_command(options).stdout) == "564a18aa678a9e16"
+    expect_plot("{options} --plot a3 --out walk.svg", [
+      "walk-1.svg: left, fine 11.2 m, medium 17.0 m, bold 1.6 m",
+      "walk-2.svg: right, fine 6.8 m, medium 18.2 m, bold 3.7 m",
+    ])
+    expect saved_files().map(name => fingerprint(saved(name)))
+      == ["130b228a12778d6b", "3983091b48452931"]
+  })
+}
+
+test "a plot's ink is that of the strokes that stay" with scenarios {
+  with_tool(() => {
+    expect_plot("--seed 526 --weather mild --shortest 1 --plot a2 --out walk.svg", [
+      "walk-1.svg: whole, fine 15.4 m, medium 30.6 m, bold 5.4 m",
+    ])
+    expect saved_strokes() == [3646]
+  })
+}
+
+test "a stroke is measured whole, before any cut" with scenarios {
+  with_tool(() => {
+    expect_plot("--seed 309 --weather brisk --shortest 1.5 --plot a4 --out walk.svg", [
+      "walk-1.svg: top left, fine 2.6 m, medium 9.5 m, bold 0.9 m",
+      "walk-2.svg: top right, fine 5.4 m, medium 9.1 m, bold 0.7 m",
+      "walk-3.svg: bottom left, fine 3.4 m, medium 7.6 m, bold 1.8 m",
+      "walk-4.svg: bottom right, fine 6.9 m, medium 8.2 m, bold 1.8 m",
+    ])
+    expect saved_strokes() == [713, 866, 986, 1458]
+  })
+}
+
+test "--shortest is refused unless it's a number from 0 to 2" with scenarios {
+  with_tool(() => {
+    expect_refusal("--seed 9 --shortest 2.01 --out walk.svg", ["--shortest"])
+    expect_refusal("--seed 9 --shortest=-0.5", ["--shortest"])
+    expect_refusal("--seed 9 --shortest thin --plot a3 --out walk.svg", ["--shortest"])
+    for value in [" -0.5", " 2.001", " nan", " inf", " 0,5", " 0.5mm", "=", ""] {
+      expect_refusal("--out walk.svg --shortest{value}", ["--shortest"])
+    }
+  })
+}
+
+test "the help gives --shortest, which has no one-letter form" with scenarios {
+  with_tool(() => {
+    expect run_command("--help").stdout.lines().any(row => row.trim().starts_with("--shortest MM"))
   })
 }
