@@ -8,6 +8,7 @@ import ./losses { Item }
 import ./reader { Line }
 import ./sheets { Sheet, center }
 import ./snowman { Pose }
+import ./specks
 
 const across = xy(1, 0)
 const down = xy(0, 1)
@@ -197,6 +198,12 @@ fn expect_legible_arrows(sheet: Sheet) {
   }
 }
 
+// The largest setting of --shortest takes no arrow's head or shaft, so the figures stay true.
+fn expect_no_arrow_is_a_speck(sheet: Sheet) {
+  thinned = Sheet { ..sheet, layers: specks.leave_out(sheet.layers, 2) }
+  expect find_arrows(thinned) == find_arrows(sheet)
+}
+
 fn expect_annotations(sheet: Sheet) {
   expect_runaway_head_dimensioned(sheet)
   expect_loss_dimensioned(sheet, :carrot, "CARROT TO FACE")
@@ -205,6 +212,7 @@ fn expect_annotations(sheet: Sheet) {
   expect_callouts(sheet)
   expect_notes(sheet)
   expect_legible_arrows(sheet)
+  expect_no_arrow_is_a_speck(sheet)
 }
 
 test "every stop is called out, and every mishap has a true dimension" (
@@ -242,6 +250,7 @@ test "a leader runs unbroken from its own caption" {
 // What arrives here is 4.6 mm tall on the paper, and two arrowheads of 3.6 mm made a knot of that.
 test "the smallest arrival's height has two arrowheads that can be told apart" {
   sheet = Sheet(182, :scorching)
+  expect_no_arrow_is_a_speck(sheet)
   figure = sheet.page.figure("HT").0.box.grown(10)
   [one, other] = sheet.strokes("dimensions")
       .filter(stroke => stroke.size == 4 and figure.has(stroke[0]) and stroke[1].y == stroke[2].y)

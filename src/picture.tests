@@ -9,6 +9,7 @@ import ./props { Prop }
 import ./scenes { Episode, Signs }
 import ./sheets { Sheet }
 import ./snowman { Headgear, Pose, Stance }
+import ./specks
 
 const sun_panel = Rect { left: 413, top: 351, right: 461, bottom: 409 }
 
@@ -174,6 +175,10 @@ fn expect_one_sun(sheet: Sheet) {
   reach = read_reach(sheet)
   expect_true_angles(sheet, reach)
   expect_plain_north_arrow(sheet)
+
+  // The largest setting of --shortest leaves all that it takes to check the bearing.
+  thinned = Sheet { ..sheet, layers: specks.leave_out(sheet.layers, 2) }
+  expect_true_angles(thinned, read_reach(thinned))
 
   street = sheet.walk.street
   shade = daylight.shadows(street.scenery + [street.leaving_van], reach)

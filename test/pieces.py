@@ -4,6 +4,7 @@
 Takes the number of seeds to try at each size, which defaults to a few, and the first of them, which
 defaults to 0. Runs the program in $PROGRAM.
 """
+import itertools
 import math
 import os
 import re
@@ -210,8 +211,13 @@ def main():
     walks = [(526, "mild"), (9, "brisk"), (222, "scorching"), (5, "mild")]
     walks.append((250134, "brisk"))  # A stroke passes within 0.0001 mm of where the cuts meet.
     walks += [(n, ["brisk", "mild", "scorching"][n % 3]) for n in range(first, first + count)]
-    for seed, weather in walks:
-        options = [f"--seed={seed}", f"--weather={weather}"]
+    commands = [[f"--seed={seed}", f"--weather={weather}"] for seed, weather in walks]
+
+    # Every other walk is tried with --shortest as well, and so is one that has spirals of 1 mm.
+    settings = itertools.cycle(["0.5", "1", "1.5", "2"])
+    commands += [[*options, f"--shortest={next(settings)}"] for options in commands[::2]]
+    commands.append(["--seed=332", "--weather=scorching", "--shortest=2"])
+    for options in commands:
         sheet = [it for group in ElementTree.fromstring(run(*options)) for it in read_group(group)]
         for size in SHARES:
             try:
