@@ -19,6 +19,26 @@ fn measured(stroke: [Point]) -> F64 {
 fn is_spared(layer: Layer) -> Bool { layer.name == "lettering" or is_his_line(layer) }
 
 pub fn leave_out(take sheet: List<Layer>, shortest: Shortest) -> List<Layer> uses nothing {
+  // Every group keeps its id, its pen and its place.
+  claim result.size == (old sheet).size
+  claim every at, layer in old sheet {
+    result[at].name == layer.name and result[at].pen == layer.pen
+  }
+
+  // A group has just the strokes that are spared or long enough, untouched and in their order.
+  claim every at, layer in old sheet {
+    long_enough = layer.strokes.filter(stroke => measured(stroke) >= shortest)
+    identical(result[at].strokes, if is_spared(layer) { layer.strokes } else { long_enough })
+  }
+
+  // However short they are, no figure loses a stroke and none of his line is lost.
+  claim every at, layer in old sheet {
+    name = layer.name
+    if name == "lettering" or name.starts_with("body-") or name.starts_with("trail-") {
+      identical(result[at], layer)
+    }
+  }
+
   for edit layer in sheet {
     if not is_spared(layer) { layer.strokes.retain(stroke => measured(stroke) >= shortest) }
   }
