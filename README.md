@@ -9,6 +9,7 @@ trail behind him, so you can measure both off the drawing and they'll add up.
     out/snowman --seed 9 --out walk.svg            # this walk, every time
     out/snowman --seed 7 --weather scorching --out pigeon.svg
     out/snowman --seed 9 --plot a3 --out walk.svg  # in two pieces, for an A3 plotter
+    out/snowman --shortest 0.5 --out walk.svg      # without the specks
 
 The seed picks the street, the sun and the mishaps, and is printed in the title block. The weather is
 `brisk`, `mild` or `scorching`, and about a fifth, a tenth or a fortieth of him arrives. Without
@@ -18,6 +19,17 @@ It exits with 2 for a bad option, and 1 if it can't save.
 Open the file in a browser to see it on blue, or plot it in white on blue paper. It asks for pens of
 0.18, 0.3 and 0.5 mm. Each group of strokes has an id, such as `body-4` for his spirals at stop 4 and
 `trail-4` for the meltwater on the way there.
+
+## Leaving out the specks
+Hatching leaves specks where it meets an edge, and a pen makes a blot of each. `--shortest MM` leaves
+out the strokes that are shorter than MM millimetres, which is a number from 0 to 2. **Use 0.5 for a
+finished plot.** Larger settings suit a quick trial, but they take out dashes and parts of signs. By
+2, the shadow of the parked van and his dashed way through the shade are all but gone.
+
+A stroke is measured along its length, to the nearest 0.01 mm, and one that's exactly MM long stays.
+The group `lettering` is left whole. So are his spirals and trails, even a ball that has melted to
+1 mm, so that he still adds up. With `--plot`, a stroke is measured before it's cut, so a cut may
+still leave a short end, and the printed ink is that of the strokes that stay.
 
 ## Plotting it in pieces
 `--plot SIZE` (`-p`) saves the walk at full size, in pieces that fit your plotter. It needs `--out`.
@@ -67,6 +79,13 @@ not the ink. That a stroke is as long as its number, or lands in the right place
 - Whenever a shadow is cast or hatched, for his route or anywhere on the sheet, the street's one sun
   is used. That no shadow is left out, or drawn without asking the sun, is only tested.
 
+**Leaving out specks:**
+- The step that leaves them out only takes away whole strokes. The rest keep their points, their pen
+  and their order, and every group keeps its id and its place.
+- It takes nothing from `lettering`, or from a body or a trail. From the other groups it takes just
+  the strokes that measure less than MM. The measuring is only tested, and so is that the files hold
+  what this step leaves.
+
 **The command:**
 - One run draws no more than one walk, so its pieces can't come from two.
 - A piece's line is printed only after a save has succeeded. What's in the file is only tested.
@@ -108,6 +127,11 @@ its strokes and measuring the rest.
 - Over all the pieces, his body and the trail add up to 2000 mm at every stop, to within 0.2 mm.
 - A walk's pieces take at most 32 m of travel with the pen up. It's about 22 m at `a2` and 25 m at
   `a4`, and the most in nearly 600 walks was 27.1 m.
+- With `--shortest`, the file is the full sheet's with just the short strokes crossed off, which
+  test/specks.py measures in exact decimals. He still adds up, the dimension arrows, the test stick
+  and the north arrow stay, and the pieces rejoin to that sheet and keep within the 32 m.
+- Without `--shortest`, or with 0, one walk's sheet and `a3` pieces are byte for byte what they were
+  before there was such an option.
 
 ## What's checked as it runs
 It isn't proved that every seed gives a drawing. If one of these failed, the program would stop with
@@ -118,4 +142,5 @@ an error and draw nothing.
   Lettering is only put where it leaves a place for the arrows of each dimension that's still to come.
 - The geometry checks what it takes for granted, such as that a length is finite and a shape has area.
 
-slow/seeds.sh draws and measures 2,000 walks, and rejoins the pieces of 400, in several minutes.
+slow/seeds.sh draws and measures 2,000 walks, rejoins the pieces of 400, and checks what `--shortest`
+leaves of 200, in several minutes.
