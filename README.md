@@ -24,7 +24,7 @@ Open the file in a browser to see it on blue, or plot it in white on blue paper.
 Hatching leaves specks where it meets an edge, and a pen makes a blot of each. `--shortest MM` leaves
 out the strokes that are shorter than MM millimetres, which is a number from 0 to 2. **Use 0.5 for a
 finished plot.** Larger settings suit a quick trial, but they take out dashes and parts of signs. By
-2, the shadow of the parked van and his dashed way through the shade are all but gone.
+2, the parked van, its shadow and his dashed way through the shade are all but gone.
 
 A stroke is measured along its length, to the nearest 0.01 mm, and one that's exactly MM long stays.
 The group `lettering` is left whole. So are his spirals and trails, even a ball that has melted to
@@ -97,7 +97,7 @@ above is tested.
 
 ## What's only tested
 Most of these are tried on finished sheets from generated seeds, by reading the lettering back from
-its strokes and measuring the rest.
+its strokes and measuring the rest. They're full sheets, except where `--shortest` is named.
 - The spirals and trails are as long as the schedule says, row by row and stop by stop.
   test/measure.py measures them again in SVG files, where they add up to within 0.2 mm at every stop.
 - The stretches that count as sunny are the ones outside the shadows, by a separate model of the
