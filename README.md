@@ -63,37 +63,36 @@ His spirals and trails keep their ids on every piece that has some of them, so h
 audited. The trim marks are in the group `trim`.
 
 ## What's proved
-These hold for every seed and weather that gives a drawing. They're about the numbers behind it, and
-not the ink. That a stroke is as long as its number, or lands in the right place, is only tested.
+These hold for every seed and weather that gives a drawing. The proofs stop short of the ink. That a
+stroke is as long as its number, lands in the right place and reaches the file is only tested.
 
 **His line:**
 - At every stop, base, middle, head and trail add up to the 2000 mm that he left home with. So do
   the numbers worked out for each column of the schedule.
-- The trail gains exactly what the sunny stretches of his route take, and he loses nothing on a way
-  that's all shade. Telling which stretches are sunny is only tested.
-- He sets off with all of it, and no ball is larger than it was at the stop before.
-- No walk asks for as much line as he has. At least 25 mm is left at every stop, and some of that is
-  head.
+- He shrinks only in sunlight. The step that melts him moves just what each sunny stretch takes from
+  his body to the trail, and nothing for a shady one. Telling which stretches are sunny is only
+  tested, and so is that the finished walk keeps that step's numbers.
+- He sets off with all of his line, and no ball is larger than it was at the stop before.
+- Something arrives. At least 25 mm of him is left at every stop, and some of that is head.
 
 **The sun:**
-- Whenever a shadow is cast or hatched, for his route or anywhere on the sheet, the street's one sun
-  is used. That no shadow is left out, or drawn without asking the sun, is only tested.
+- Every shadow agrees with the same sun. What's proved is that the street's one sun is used whenever
+  a shadow is cast or hatched. That each shadow falls the right way, that none is missing and that
+  none is drawn by other means is only tested.
 
 **Leaving out specks:**
 - The step that leaves them out only takes away whole strokes. The rest keep their points, their pen
   and their order, and every group keeps its id and its place.
-- It takes nothing from `lettering`, or from a body or a trail. From the other groups it takes just
-  the strokes that measure less than MM. The measuring is only tested, and so is that the files hold
-  what this step leaves.
+- It takes nothing from `lettering`, or from a body or a trail, and no stroke that measures MM or
+  more. The measuring is only tested, and so is that every other short stroke goes.
 
 **The command:**
-- One run draws no more than one walk, so its pieces can't come from two.
-- A piece's line is printed only after a save has succeeded. What's in the file is only tested.
-
-The compiler also checks that making a drawing from a seed and a weather uses no clock, file or fresh
-randomness, and that the command does nothing to files but save them. The limits in package.stet let
-it save anywhere, since they can't name the folder beside `--out`. That it saves only the files named
-above is tested.
+- One run draws no more than one walk. That doesn't keep two walks' pieces out of one folder: a run
+  that stops early, or saves fewer pieces, leaves the rest of an earlier plot beside its own.
+- A piece's line is printed only after a save has succeeded.
+- Drawing a walk from its seed and weather uses no clock, file or fresh randomness.
+- It does nothing to files but save them. That it saves only the files named above is only tested,
+  since the limits in package.stet let it save anywhere.
 
 ## What's only tested
 Most of these are tried on finished sheets from generated seeds, by reading the lettering back from
