@@ -49,6 +49,9 @@ fn main() -> u8 {
   // All that one run saves is of one walk.
   claim blueprint.draw.calls.size <= 1
 
+  // A print can end the run, or wait for ever, so none comes before a save.
+  claim before io.save(_, _) { Console.print never called }
+
   // The limits allow any file, so this rules out doing anything to one but saving it.
   claim never uses files except [io.save, io.save_or_print]
 

@@ -206,6 +206,65 @@ test "every piece is saved though standard output has closed" with scenarios {
   })
 }
 
+// Plots a blank sheet, which is quick enough to do hundreds of times.
+fn plot_blank_sheet() -> u8 {
+  options = cli.read<Options>("snowman") catch e { return cli.report(e) }
+  (some(size), some(out)) = (options.plot, options.out) else panic("it's a plot")
+  save_pieces(pieces.cut_up([], size), out.setting()) catch e {
+    return io.report(1, "snowman: {e}")
+  }
+
+  0
+}
+
+// What has a piece's name before a run. A folder can't be saved over.
+type Earlier = nothing | piece | folder
+
+test "whatever was there, each piece's name is left free, saved or named on standard error"
+    with scenarios {
+  set_time_limit(120s)
+  (size, count) = each(("a2", 1), ("a3", 2), ("a4", 4))
+  earlier = all_pieces.list().map(_ => each(Earlier.all))
+  is_closed = each(false, true)
+  scenarios.run(plot_blank_sheet, autostart: false, () => {
+    for at, name in all_pieces {
+      if earlier[at] is :piece { write_file(name, old_piece) }
+      if earlier[at] is :folder { write_file("{name}/keep.txt", old_piece) }
+    }
+
+    tool = start_command("--plot {size} --out walk.svg")
+    if is_closed { tool.close_output() }
+    exit_code = tool.wait_for_exit(60s)
+
+    // Only a piece that can't be saved stops the saving.
+    blocked = earlier[..count].find(:folder)
+    saved_count = blocked else count
+    var messages = ""
+    for at, name in all_pieces {
+      if at < saved_count {
+        expect is_drawing(name)
+      } else if earlier[at] is :nothing {
+        expect read_file(name) is none
+      } else {
+        expect saved(if earlier[at] is :folder { "{name}/keep.txt" } else { "{name}" }) == old_piece
+        messages.add(
+          if blocked == at {
+            "snowman: \"{name}\": it's a folder\n"
+          } else {
+            "snowman: {name} is left over from an earlier plot\n"
+          }
+        )
+      }
+    }
+
+    expect tool.stderr() == messages
+    if not is_closed {
+      expect exit_code == if blocked is none { 0 } else { 1 }
+      expect tool.stdout().lines().map(line => line.cut(':').0) == all_pieces[..saved_count]
+    }
+  })
+}
+
 fn expect_refusal(options: Str, words: [Str]) {
   outcome = run_command(options)
   expect outcome.exit_code == 2 and outcome.stdout == "" and saved_files() == []
