@@ -24,6 +24,8 @@
     to save travel, and they're divided only at cuts.
 12. `--shortest` only takes away whole strokes. Every stroke that stays has the same points and the
     same pen, and none is added. Rules 1 to 11 hold at any setting.
+13. After `--plot`, every file that has one of the four pieces' names was saved by that run, or is named
+    on standard error. A leftover is never opened, changed or removed.
 
 ## Other rules
 - Every walk has the lamppost, the ladder, the van, the runaway head and the dropped carrot. The other
@@ -48,12 +50,14 @@
 - North is down the page. Its arrow in the SUN panel is at least 8 mm long, with an upright N at its
   tip. It keeps 1 mm from all else there, frame included, and looks like neither the stick nor its ray.
 - `--plot` takes only the extension `.svg` off `--out`, so `--out walk.v2` saves walk.v2-1.svg. It
-  makes no folder, and leaves any higher-numbered pieces of an earlier plot alone.
+  makes no folder.
 - Cuts go by the plain sheet as it's written, to 0.001 mm. A stroke that only touches a cut stays
   whole. If a part of one lies along a cut, just that part goes to the piece left of it or above it.
 - A piece has no group for a body or a trail that it has none of, even at `a2`.
 - Travel to and from the trim marks counts toward the 32 m.
-- `--plot` stops early if its lines go to a pipe that has closed, as with `| head -1`.
+- Anything with a piece's name counts as a leftover, even a folder or a broken link. If a name can't be
+  looked at, as when access is denied, standard error says so instead, and the exit status is the same.
+- If the lines of `--plot` can't be printed, it exits with 141 for a closed pipe, and otherwise 101.
 - `--shortest` measures a stroke along its points as they're written, to the nearest 0.01 mm, and a
   half rounds up, so 0.495 mm stays at 0.5. MM itself isn't rounded, so 0.50 mm goes at 0.501.
 - With `--shortest`, a plain sheet's strokes keep their order, and its groups keep their ids and

@@ -42,12 +42,19 @@ of those names.
 | `a3` | left, right | 297 by 420 mm |
 | `a4` | top left, top right, bottom left, bottom right | 297 by 210 mm |
 
-As each piece is saved, a line says how much ink each pen needs for it, not counting trim marks:
+When saving has ended, a line for each saved piece says how much ink each pen needs for it, not
+counting trim marks:
 
     walk-1.svg: left, fine 11.2 m, medium 17.0 m, bold 1.6 m
 
 If a piece can't be saved, it's named on standard error and the command stops with exit 1. The
-earlier pieces stay.
+earlier pieces stay. A closed or full standard output doesn't stop the saving.
+
+Any of pieces 1 to 4 that's there, but that this run didn't try to save, may be of another walk. It's
+left as it is, and named on standard error before the lines are printed. That doesn't change the exit
+status.
+
+    snowman: walk-3.svg is left over from an earlier plot
 
 1. **Plot** each file at 100%, with any fitting to the page turned off. It has three Inkscape layers:
    plot `1 fine` with the 0.18 mm pen, `2 medium` with the 0.3 and `3 bold` with the 0.5, and don't
@@ -87,12 +94,14 @@ stroke is as long as its number, lands in the right place and reaches the file i
   more. The measuring is only tested, and so is that every other short stroke goes.
 
 **The command:**
-- One run draws no more than one walk. That doesn't keep two walks' pieces out of one folder: a run
-  that stops early, or saves fewer pieces, leaves the rest of an earlier plot beside its own.
-- A piece's line is printed only after a save has succeeded.
+- One run draws no more than one walk.
+- A piece's line is printed only if that piece was saved, and only when all saving and warning is over.
+- A plot either tries to save each of the four pieces' names or looks for it, and warns if it finds
+  one that it looked for. That those are the right names, what the warning says, and that a piece which
+  can't be saved is named too, are only tested.
 - Drawing a walk from its seed and weather uses no clock, file or fresh randomness.
-- It does nothing to files but save them. That it saves only the files named above is only tested,
-  since the limits in package.stet let it save anywhere.
+- It does nothing to files but save them, and look whether they exist. That it saves only the files
+  named above is only tested, since the limits in package.stet let it save anywhere.
 
 ## What's only tested
 Most of these are tried on finished sheets from generated seeds, by reading the lettering back from
@@ -123,6 +132,9 @@ its strokes and measuring the rest. They're full sheets, except where `--shortes
 - Put back together, the pieces are the plain sheet. test/pieces.py pairs every stroke in their files
   with one of the sheet's, or with its part between cuts, to within 0.002 mm and with the same pen.
   It checks the layers, the trim marks, the empty margins and the printed ink too.
+- After a plot, whatever has a piece's name was saved by it, or is untouched and named on standard
+  error. That's tried at each size on every mix of old pieces and folders in the way, and by
+  test/leftovers.py with real pipes that are closed or full.
 - Over all the pieces, his body and the trail add up to 2000 mm at every stop, to within 0.2 mm.
 - A walk's pieces take at most 32 m of travel with the pen up. It's about 22 m at `a2` and 25 m at
   `a4`, and the most in nearly 600 walks was 27.1 m.

@@ -1,3 +1,4 @@
+import arrays
 import cli
 import io
 import system
@@ -28,17 +29,54 @@ Options is cli.Cli {
 // A path with data in it would be shown as ./walk-1.svg, and wouldn't follow a link as --out does.
 const piece_numbers: [Literal; 4] = ["1", "2", "3", "4"]
 
-fn save_pieces(cut: [Piece], out: system.Setting) {
-  // Nobody is told of a piece that isn't there.
-  claim before Console.print(_) { last io.save returned _ }
-  claim if succeeds { io.save.calls.size == cut.size }
-
+fn piece_paths(out: system.Setting) -> [Path; 4] {
   stem = if out.ends_with(".svg") and out.with_extension("") is some(bare) { bare } else { out }
-  for at, piece in cut {
-    path: Path = "{stem}-{piece_numbers[at]}.svg"
-    io.save(path, plot.document(piece))
-    Console.print("{path.display()}: {plot.summary(piece)}")
+  arrays.map(piece_numbers, number => "{stem}-{number}.svg")
+}
+
+fn warn_if_left_over(path: Path) {
+  // It's silent only if it has found that nothing has this name, or that nothing could.
+  claim io.print_error called
+    or io.exists(path) returned false
+    or io.exists(path) failed io.Error { reason: :invalid, .. }
+
+  is_there = io.exists(path) catch e {
+    if e.reason is not :invalid { io.print_error("snowman: can't look for a leftover: {e}") }
+    return
   }
+
+  if is_there {
+    io.print_error("snowman: {path.display()} is left over from an earlier plot")
+  }
+}
+
+fn list_piece(piece: Piece, path: Path) { Console.print("{path.display()}: {plot.summary(piece)}") }
+
+// Stops saving at a piece that can't be saved. Returns the exit code.
+fn save_pieces(cut: [Piece], paths: [Path; 4]) -> u8 {
+  // Nobody is told of a piece that isn't there.
+  claim before list_piece(_, path) { io.save(path) returned _ }
+  claim never uses Console except [list_piece]
+  claim if result == 0 { io.save.calls.size == cut.size and io.save never failed }
+
+  // No name is passed over, even if the first print ends the run.
+  claim every path in paths { io.save(path) called or warn_if_left_over(path) called }
+  claim before warn_if_left_over(_) { Console.print never called }
+
+  var saved = 0, tried = 0, exit_code: u8 = 0
+  for at, piece in cut {
+    tried += 1
+    io.save(paths[at], plot.document(piece)) catch e {
+      exit_code = io.report(1, "snowman: {e}")
+      break
+    }
+
+    saved += 1
+  }
+
+  for path in paths[tried..] { warn_if_left_over(path) }
+  for at, piece in cut[..saved] { list_piece(piece, paths[at]) }
+  exit_code
 }
 
 fn draw(seed: Int, options: Options) -> List<svg.Layer> {
@@ -52,16 +90,16 @@ fn main() -> u8 {
   // A print can end the run, or wait for ever, so none comes before a save.
   claim before io.save(_, _) { Console.print never called }
 
-  // The limits allow any file, so this rules out doing anything to one but saving it.
-  claim never uses files except [io.save, io.save_or_print]
+  // The limits allow any file, so this rules out doing anything but saving one, or seeing if it's
+  // there.
+  claim never uses files except [io.save, io.save_or_print, io.exists]
 
   options = cli.read<Options>("snowman") catch e { return cli.report(e) }
   seed = options.seed else Random.below(1_000_000)
   if options.plot is some(size) {
     out = options.out else return cli.report(cli.invalid("snowman", "--plot needs --out"))
     cut = pieces.cut_up(draw(seed, options), size)
-    save_pieces(cut, out.setting()) catch e { return io.report(1, "snowman: {e}") }
-    return 0
+    return save_pieces(cut, piece_paths(out.setting()))
   }
 
   drawing = svg.document(draw(seed, options))

@@ -210,11 +210,7 @@ test "every piece is saved though standard output has closed" with scenarios {
 fn plot_blank_sheet() -> u8 {
   options = cli.read<Options>("snowman") catch e { return cli.report(e) }
   (some(size), some(out)) = (options.plot, options.out) else panic("it's a plot")
-  save_pieces(pieces.cut_up([], size), out.setting()) catch e {
-    return io.report(1, "snowman: {e}")
-  }
-
-  0
+  save_pieces(pieces.cut_up([], size), piece_paths(out.setting()))
 }
 
 // What has a piece's name before a run. A folder can't be saved over.
@@ -262,6 +258,24 @@ test "whatever was there, each piece's name is left free, saved or named on stan
       expect exit_code == if blocked is none { 0 } else { 1 }
       expect tool.stdout().lines().map(line => line.cut(':').0) == all_pieces[..saved_count]
     }
+  })
+}
+
+test "a name that can't be looked at is reported, and the plot still succeeds" with scenarios {
+  scenarios.run(plot_blank_sheet, autostart: false, () => {
+    write_file("walk-3.svg", old_piece)
+    main_host().edit_disk(disk => { disk.denied = ["walk-3.svg"] })
+    expect run_command("--plot a2 --out walk.svg") == CommandResult {
+      stdout: "walk-1.svg: whole, fine 0.0 m, medium 0.0 m, bold 0.0 m\n",
+      stderr: "snowman: can't look for a leftover: \"walk-3.svg\": access is denied\n",
+    }
+  })
+}
+
+test "a name that's too long for any file gets just the one error" with scenarios {
+  scenarios.run(plot_blank_sheet, autostart: false, () => {
+    outcome = run_command("--plot a2 --out {"w".repeat(300)}")
+    expect outcome.exit_code == 1 and outcome.stderr.lines().size == 1
   })
 }
 
