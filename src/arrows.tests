@@ -15,10 +15,10 @@ const down = xy(0, 1)
 
 // `tail` is where someone gets to by following the ink back from the tip, and `backward` is the
 // unit vector in which the arrowhead sends them.
-data Arrow { tip: Point, tail: Point, backward: Point, head_length: F64 }
+pub data Arrow { tip: Point, tail: Point, backward: Point, head_length: F64 }
 
 // Only an arrowhead that's whole counts, with its shaft drawn up to the tip.
-fn find_arrows(sheet: Sheet) -> List<Arrow> {
+pub fn find_arrows(sheet: Sheet) -> List<Arrow> {
   strokes = sheet.strokes("dimensions")
   strokes.filter_map(stroke => {
     [tip, one_side, other_side, end] = stroke else return none
@@ -204,7 +204,7 @@ fn expect_no_arrow_is_a_speck(sheet: Sheet) {
   expect find_arrows(thinned) == find_arrows(sheet)
 }
 
-fn expect_annotations(sheet: Sheet) {
+pub fn expect_annotations(sheet: Sheet) {
   expect_runaway_head_dimensioned(sheet)
   expect_loss_dimensioned(sheet, :carrot, "CARROT TO FACE")
   expect_loss_dimensioned(sheet, :hat, "HAT TO HEAD")

@@ -1,0 +1,89 @@
+// These tests read the signs off the furniture, and check that no annotation has spoiled one.
+import ./arrows { expect_annotations, find_arrows }
+import ./convex { Convex }
+import ./geometry { Rect, Stroke, distance, length, line }
+import ./picture
+import ./reader
+import ./sheets { Sheet }
+
+// One line of a sign. `box` is the smallest around what he doesn't hide of its letters.
+data Sign { text: Text, box: Rect }
+
+fn find_signs(sheet: Sheet) -> List<Sign> {
+  walk = sheet.walk
+  in_front = (
+    walk.visits.map(visit => visit.figure.prop) + walk.litter.map(item => item.prop)
+  ).flat_map(prop => prop.sketch.covers.map(cover => cover.grown(1)))
+
+  walk.street.all_props().flat_map(prop => {
+    // A window's bar can be read as an I, but every sign has a few letters.
+    rows = reader.read_page(prop.sketch.strokes).lines.filter(row => row.text.size > 3)
+    rows.filter_map(row => {
+      letters =
+        prop.sketch.strokes.filter(stroke => stroke.all(point => row.box.grown(1e-6).has(point)))
+      visible = convex.outside(letters, in_front).flat_map(stroke => stroke)
+      if visible.is_empty() { return none }
+      Sign { text: row.text, box: Rect.around(visible) }
+    })
+  })
+}
+
+// A dimension's arrows start back to back, so a leader is any other. Returns their shafts and
+// heads.
+fn find_leaders(sheet: Sheet) -> List<Stroke> {
+  arrows = find_arrows(sheet)
+  leaders = arrows.filter(arrow => not arrows.any(other => {
+    distance(arrow.tail, other.tail) < 1e-6 and distance(arrow.backward, -other.backward) < 1e-6
+  }))
+
+  expect leaders.size >= sheet.stop_count() + 3
+  leaders.map(leader => line(leader.tail, leader.tip)) + sheet.strokes("dimensions")
+    .filter(stroke => stroke.size == 4 and leaders.any(leader => leader.tip == stroke[0]))
+}
+
+pub fn expect_unspoiled_signs(sheet: Sheet) {
+  unannotated = picture.draw(sheet.walk, [], []).filter(layer => layer.name == "furniture")[0]
+  (signs, leaders) = (find_signs(sheet), find_leaders(sheet))
+
+  // The house and the office have a line each, and the van has two.
+  expect signs.size >= 4
+
+  var rubbed_out = List<Text>(), struck_through = List<Text>()
+  for sign in signs {
+    box = [Convex.of(sign.box.grown(0.01))]
+    ink = convex.inside(sheet.strokes("furniture"), box).sum(stroke => length(stroke))
+    if not ink.is_near(
+      convex.inside(unannotated.strokes, box).sum(stroke => length(stroke)),
+      1e-6,
+    ) {
+      rubbed_out.push(sign.text)
+    }
+
+    if not convex.inside(leaders, box).is_empty() { struck_through.push(sign.text) }
+  }
+
+  expect (rubbed_out, struck_through) == ([], [])
+}
+
+fn expect_sign_kept(sheet: Sheet, text: Str) {
+  expect find_signs(sheet).any(sign => sign.text == text)
+  expect_unspoiled_signs(sheet)
+  expect_annotations(sheet)
+}
+
+test "the carrot's figure leaves POST whole" {
+  sheet = Sheet(77001, :scorching)
+  expect_sign_kept(sheet, "POST")
+  expect sheet.page.figure("CARROT TO FACE").1 == 1524
+}
+
+test "the figures of two dropped things leave THAW LATEST whole" {
+  sheet = Sheet(112, :mild)
+  expect_sign_kept(sheet, "THAW LATEST")
+  expect sheet.page.figure("CARROT TO FACE").1 == 1354
+  expect sheet.page.figure("HAT TO HEAD").1 == 1421
+}
+
+test "a long leader misses THAW LATEST, and still reaches him" {
+  expect_sign_kept(Sheet(0, :mild), "THAW LATEST")
+}
