@@ -1,6 +1,8 @@
 // These tests read finished sheets, and check what's lettered against what's drawn.
-import ./geometry { Rect, length }
+import ./geometry { Rect, length, xy }
+import ./props { Prop }
 import ./sheets { Sheet }
+import ./signs { expect_unspoiled_signs }
 import ./street
 
 const border = Rect { left: 10, top: 10, right: 584, bottom: 410 }
@@ -69,7 +71,7 @@ fn expect_his_line_unlettered(sheet: Sheet) {
   }
 }
 
-test "the lettering says what's drawn, keeps off his line, and is all inside the border" (
+test "the lettering says what's drawn, keeps off his line and the signs, and is inside the border" (
   seed: Int,
   weather: Weather,
 ) {
@@ -78,9 +80,35 @@ test "the lettering says what's drawn, keeps off his line, and is all inside the
   expect_schedule_to_match_the_ink(sheet)
   expect_true_title_block(sheet, seed, weather)
   expect_his_line_unlettered(sheet)
+  expect_unspoiled_signs(sheet)
   for layer in sheet.layers {
     expect layer.strokes.all(stroke => stroke.all(point => border.grown(1e-6).has(point)))
   }
+}
+
+// As in any real street, no sign is at his feet, or just where a note has to point.
+fn put_up_signs(edit walk: Commute, seed: Int) {
+  needed = walk.visits.map(visit => visit.stop.feet)
+    + [walk.street.parked_van.on_paper(xy(30, 40)), walk.street.leaving_van.on_paper(xy(44, 22))]
+
+  var rng = random.new(seed)
+  for _ in 0..80 {
+    var prop = Prop { foot: xy(20 + 554 * rng.float(), 20 + 315 * rng.float()) }
+    prop.sign("MIND", xy(0, 0), 4)
+    room = Rect.around(prop.sketch.strokes.flat_map(stroke => stroke)).grown(8)
+    if not needed.any(point => room.has(point)) { walk.street.scenery.push(prop) }
+  }
+}
+
+// A real street has so few signs that annotations would nearly always miss them by luck.
+test "no annotation spoils a sign, even in a street that's full of them" (
+  seed: Int,
+  weather: Weather,
+) {
+  set_time_limit(120s)
+  var walk = commute.plan(seed, weather)
+  put_up_signs(edit walk, seed)
+  expect_unspoiled_signs(Sheet.showing(draw_walk(walk, seed), walk))
 }
 
 fn stop_beside(sheet: Sheet, place: Str) -> Int {

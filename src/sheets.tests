@@ -13,10 +13,13 @@ fn strokes_of(layers: [Layer], name: Str) -> List<Stroke> {
   layer.strokes
 }
 
-pub fn Sheet.new(seed: Int, weather: Weather) -> Sheet {
-  layers = blueprint.draw(seed, weather)
+pub fn Sheet.showing(take layers: List<Layer>, take walk: Commute) -> Sheet {
   page = reader.read_page(strokes_of(layers, "lettering"))
-  Sheet { layers, page, walk: commute.plan(seed, weather) }
+  Sheet { layers, page, walk }
+}
+
+pub fn Sheet.new(seed: Int, weather: Weather) -> Sheet {
+  Sheet.showing(blueprint.draw(seed, weather), commute.plan(seed, weather))
 }
 
 pub fn Sheet.strokes(self, name: Str) -> List<Stroke> { strokes_of(@layers, name) }
