@@ -26,6 +26,7 @@
     same pen, and none is added. Rules 1 to 11 hold at any setting.
 13. After `--plot`, every file that has one of the four pieces' names was saved by that run, or is named
     on standard error. A leftover is never opened, changed or removed.
+14. No annotation rubs out part of a sign, and no leader strikes through one.
 
 ## Other rules
 - Every walk has the lamppost, the ladder, the van, the runaway head and the dropped carrot. The other
@@ -41,6 +42,10 @@
 - Lettering never lies on his spirals or his trail, though a dimension line or a leader may cross them.
 - No leader or dimension goes behind another's lettering, even if that takes a long leader. A
   dimension's own figure may interrupt its extension lines.
+- Lettering and leaders keep 0.5 mm from the smallest level box around each line of a sign's visible
+  letters. He may stand in front of a sign, and lettering may rub out furniture that isn't a sign.
+- A dimension's own arrows and extension lines may cross a sign. So may its line where that runs on past
+  an arrowhead to the figure, as in `--seed 28 --weather mild`, since that has no head and isn't a leader.
 - A dropped thing is measured from its middle, not counting any pigeon, to his face at the first stop
   without it. The arrows are parallel to that line, the extension lines are square to them, and the
   lettering is level. HEAD LEADS BY is measured across the sheet, and HT upright.

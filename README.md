@@ -122,6 +122,8 @@ its strokes and measuring the rest. They're full sheets, except where `--shortes
 - The runaway head, the carrot, a lost hat and what arrives each have dimension arrows and a true
   figure. Each stop has a numbered callout, with its own caption and a leader to him. None of those
   lines goes behind another's lettering, and each arrowhead fits on its shaft.
+- No annotation's lettering takes any part of a sign, and no leader enters the box around a line of
+  one. That's also tried on streets with some 70 extra signs. A dimension's own lines may cross a sign.
 - A dropped thing's figure is 25 times its straight distance from his face, and its arrows are
   parallel to that line and as long.
 - The title block has the true seed, weather and attendance, and its seed and weather draw the same
@@ -149,8 +151,9 @@ It isn't proved that every seed gives a drawing. If one of these failed, the pro
 an error and draw nothing.
 - It tries another street from the same seed if the trail doesn't fit in the open, and gives up after
   200. About two in three fit, and a test fails if that drops below one in three.
-- There has to be room on the sheet for each callout and dimension, clear of the others' lettering.
-  Lettering is only put where it leaves a place for the arrows of each dimension that's still to come.
+- There has to be room on the sheet for each callout and dimension, clear of the others' lettering
+  and the signs. Lettering is only put where it leaves a place for the arrows of each dimension that's
+  still to come.
 - The geometry checks what it takes for granted, such as that a length is finite and a shape has area.
 
 slow/seeds.sh draws and measures 2,000 walks, rejoins the pieces of 400, and checks what `--shortest`

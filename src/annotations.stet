@@ -6,6 +6,7 @@ import ./commute { Commute, Visit }
 import ./convex { Convex }
 import ./geometry { Point, Rect, xy }
 import ./losses { Litter }
+import ./picture
 import ./street { scale, view }
 
 const across = xy(1, 0)
@@ -59,6 +60,8 @@ fn survey(commute: Commute) -> Annotator {
     notes.avoid_shapes(prop.sketch.covers, :furniture)
     notes.avoid(prop.sketch.strokes, :furniture)
   }
+
+  for sign in picture.visible_signs(commute) { notes.spare_sign(sign) }
 
   for item in commute.litter {
     notes.avoid_shapes([Convex.of(item.prop.bounds().grown(2))], :essential)

@@ -11,6 +11,9 @@ const text_height = 3.3
 const line_height = 5.0
 const balloon_radius = 3.8
 
+// It's wider than the pen, so that ink which misses a sign doesn't touch it either.
+const sign_margin = 0.5
+
 // The cost of writing over one cell. What's essential is never written over.
 pub table Worth | cost: F64 {
   ground        | 0.25
@@ -27,6 +30,7 @@ pub type Annotator {
   area: Rect,
   columns: Int,
   costs: List<F64>,
+  signs: List<Convex> = [],
   awaited: List<Extent> = [],  // the dimensions that are still to be drawn
   pub readonly lines: List<Stroke> = [],
   pub readonly letters: List<Stroke> = [],
@@ -81,8 +85,22 @@ pub fn Annotator.avoid_shapes(edit self, shapes: [Convex], worth: Worth) {
   }
 }
 
+// No lettering or leader will enter this box, though a dimension's own lines may. The grid is too
+// coarse for that, and would turn away much that misses the sign.
+pub fn Annotator.spare_sign(edit self, box: Rect) { @signs.push(Convex.of(box.grown(sign_margin))) }
+
 // One way to draw an annotation: its thin lines, and the box that its lettering would take.
-data Draft { lines: List<Stroke>, box: Rect }
+data Draft { lines: List<Stroke>, box: Rect, is_leader: Bool = false }
+
+fn Annotator.spoils_a_sign(self, draft: Draft) -> Bool {
+  @signs.any(sign => sign.bounds.touches(draft.box))
+    or (draft.is_leader and not convex.inside(draft.lines, @signs).is_empty())
+}
+
+// Returns whether a leader may point to where a dimension's arrows meet.
+fn Annotator.can_point_to(self, dimension: [Stroke]) -> Bool {
+  not @signs.any(sign => sign.bounds.has(dimension[0][0]))
+}
 
 // A thin line can cross nearly anything, but a short one is easier to follow. Returns none if a
 // line leaves the sheet, or goes behind lettering.
@@ -106,6 +124,7 @@ fn Annotator.harm(self, draft: Draft) -> F64? {
 fn Annotator.leaves_room(self, box: Rect) -> Bool {
   @awaited.all(extent => extent.placings().any(placing => {
     @line_harm(placing.lines) is not none
+      and @can_point_to(placing.lines)
       and convex.inside(placing.lines, [Convex.of(box)]).is_empty()
   }))
 }
@@ -113,7 +132,10 @@ fn Annotator.leaves_room(self, box: Rect) -> Bool {
 fn Annotator.least_harmful(self, drafts: [Draft]) -> Draft? {
   var best: Draft? = none, least = F64.infinity()
   for draft in drafts {
-    if @harm(draft) is some(harm) and harm < least and @leaves_room(draft.box) {
+    if @harm(draft) is some(harm)
+        and harm < least
+        and not @spoils_a_sign(draft)
+        and @leaves_room(draft.box) {
       best = draft
       least = harm
     }
@@ -135,7 +157,9 @@ fn leader_drafts(size: Point, targets: [(Point, F64)], spacing: F64) -> List<Dra
       })
 
       (tail, tip, gap) = leaders.min_by(leader => leader.2) else panic("there's a target")
-      if gap > 5 { drafts.push(Draft { lines: arrow(tail, tip), box }) }
+      if gap > 5 {
+        drafts.push(Draft { lines: arrow(tail, tip), box, is_leader: true })
+      }
     }
   }
 
@@ -223,7 +247,7 @@ fn depth(size: Point, direction: Point) -> F64 {
 // With no room to letter a dimension beside its arrows, this draws them, and returns a note whose
 // leader points to where they meet.
 fn Annotator.lettered_apart(edit self, drafts: [Draft], size: Point) -> Draft {
-  clear = drafts.filter(draft => @line_harm(draft.lines) is not none)
+  clear = drafts.filter(draft => @line_harm(draft.lines) is not none and @can_point_to(draft.lines))
   plainest = clear.min_by(draft => @line_harm(draft.lines) else F64.infinity())
   lines = (plainest else panic("a dimension fits on the sheet")).lines
   @rule(lines)

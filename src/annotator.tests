@@ -46,3 +46,26 @@ test "lettering leaves room for a dimension that's still to come" {
   annotator.dimension(extent, "250")
   expect convex.inside(annotator.lines, annotator.blanks[..1]) == []
 }
+
+test "a dimension's arrows may cross a sign, but the leader to them keeps out of it" {
+  var annotator = Annotator.new(sheet)
+  annotator.avoid_shapes([Convex.of(box_around(xy(150, 100), xy(150, 120)))], :essential)
+  sign = box_around(xy(150, 100), xy(20, 30))
+  annotator.spare_sign(sign)
+  annotator.dimension(Extent { a: xy(150, 95), b: xy(150, 105), axis: xy(0, 1) }, "250")
+  (own, leader) = (annotator.lines[..6], annotator.lines[6..])
+  expect not convex.inside(own, [Convex.of(sign)]).is_empty()
+  expect leader[0][1] == own[0][0] and convex.inside(leader, [Convex.of(sign)]) == []
+}
+
+// The callout's shortest leader would leave only places where the arrows meet on the sign.
+test "lettering leaves a dimension a place that a leader can point to" {
+  var annotator = Annotator.new(sheet)
+  annotator.avoid_shapes([Convex.of(Rect { ..sheet, bottom: 176 })], :essential)
+  annotator.spare_sign(Rect { left: 120, top: 185, right: 180, bottom: 194 })
+  extent = Extent { a: xy(145, 197), b: xy(155, 197), axis: xy(1, 0) }
+  annotator.keep_room_for(extent)
+  annotator.call_out(none, "RECOGNISES A RELATIVE", [(xy(150, 160), 1.0)])
+  annotator.dimension(extent, "250")
+  expect convex.inside(annotator.lines, annotator.blanks[..1]) == []
+}

@@ -351,6 +351,16 @@ test "nothing changes without --shortest, or with 0" with scenarios {
   })
 }
 
+// The fingerprints are of files from before signs were spared.
+test "a sheet that's just over 3 mm clear of a fault stays as it was" with scenarios {
+  (options, as_it_was) = each(
+    ("--seed 505 --weather brisk", "b706920f6362c3c2"),  // lettering is near a sign
+    ("--seed 742 --weather brisk", "0770781590acc576"),  // a leader is
+    ("--seed 28 --weather mild", "e30c7ca70e13ffad"),    // a dimension's own line crosses one
+  )
+  with_tool(() => { expect fingerprint(run_command(options).stdout) == as_it_was })
+}
+
 test "a plot's ink is that of the strokes that stay" with scenarios {
   with_tool(() => {
     expect_plot("--seed 526 --weather mild --shortest 1 --plot a2 --out walk.svg", [
@@ -362,13 +372,13 @@ test "a plot's ink is that of the strokes that stay" with scenarios {
 
 test "a stroke is measured whole, before any cut" with scenarios {
   with_tool(() => {
-    expect_plot("--seed 309 --weather brisk --shortest 1.5 --plot a4 --out walk.svg", [
-      "walk-1.svg: top left, fine 2.6 m, medium 9.5 m, bold 0.9 m",
-      "walk-2.svg: top right, fine 5.4 m, medium 9.1 m, bold 0.7 m",
-      "walk-3.svg: bottom left, fine 3.4 m, medium 7.6 m, bold 1.8 m",
-      "walk-4.svg: bottom right, fine 6.9 m, medium 8.2 m, bold 1.8 m",
+    expect_plot("--seed 313 --weather mild --shortest 1.5 --plot a4 --out walk.svg", [
+      "walk-1.svg: top left, fine 5.1 m, medium 10.4 m, bold 0.6 m",
+      "walk-2.svg: top right, fine 3.9 m, medium 9.6 m, bold 0.9 m",
+      "walk-3.svg: bottom left, fine 7.5 m, medium 7.6 m, bold 0.9 m",
+      "walk-4.svg: bottom right, fine 3.7 m, medium 6.9 m, bold 2.9 m",
     ])
-    expect saved_strokes() == [713, 866, 986, 1458]
+    expect saved_strokes() == [700, 920, 1277, 1126]
   })
 }
 

@@ -2,7 +2,7 @@
 // where nothing stands, so none of his line is ever hidden.
 import ./commute { Commute }
 import ./convex { Convex }
-import ./geometry { Stroke, dashed }
+import ./geometry { Rect, Stroke, dashed }
 import ./props { Sketch }
 import ./street { view }
 import ./sun { Sun }
@@ -35,6 +35,13 @@ fn standing(commute: Commute) -> Sketch {
   }
 
   sketch
+}
+
+// Returns the box around what shows of each line of a sign.
+pub fn visible_signs(commute: Commute) -> List<Rect> {
+  standing(commute).signs
+    .filter(sign => not sign.is_empty())
+    .map(sign => Rect.around(sign.flat_map(stroke => stroke)))
 }
 
 fn ground(commute: Commute) -> List<Layer> {

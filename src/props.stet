@@ -13,10 +13,16 @@ pub const backward = xy(0.45, -0.55)
 pub data Solid { outline: List<Point>, foot: Point, depth: F64 }
 
 // A picture with its hidden lines removed, and the shapes with which it hides what's behind it.
-pub data Sketch { strokes: List<Stroke> = [], covers: List<Convex> = [] }
+// `signs` repeats those of its strokes that letter a sign, a line at a time.
+pub data Sketch {
+  strokes: List<Stroke> = [],
+  covers: List<Convex> = [],
+  signs: List<List<Stroke>> = [],
+}
 
 pub fn Sketch.overlay(edit self, front: Sketch) {
   @strokes = convex.outside(@strokes, front.covers) + front.strokes
+  @signs = @signs.map(sign => convex.outside(sign, front.covers)) + front.signs
   @covers.extend(front.covers)
 }
 
@@ -122,7 +128,9 @@ pub fn Prop.panel(edit self, diagonal: Str) { @mark_through(closed(box_corners(d
 
 // A sign reads from left to right, whichever way the prop faces.
 pub fn Prop.sign(edit self, text: Str, center: Point, height: F64) {
-  @sketch.strokes.extend(lettering.write(text, @on_paper(center), height, :center))
+  letters = lettering.write(text, @on_paper(center), height, :center)
+  @sketch.strokes.extend(letters)
+  @sketch.signs.push(letters)
 }
 
 // Puts another prop in front of this one, as a part of it.

@@ -24,3 +24,10 @@ test "a prop that faces left is mirrored, but its sign isn't" {
   prop.box("0,0 20,10")
   expect prop.bounds() == Rect { left: 30, top: 40, right: 50, bottom: 50 }
 }
+
+test "what's in front of a sign is left out of it" {
+  var prop = Prop { foot: xy(50, 50) }
+  prop.sign("I I", xy(0, 5), 3)
+  prop.box("0,0 20,10")
+  expect prop.sketch.signs == [lettering.write("I I", xy(50, 45), 3, :center)[..1].list()]
+}
