@@ -237,6 +237,10 @@ test "a slanting dimension finds room, and keeps its figure close" {
   expect_annotations(Sheet(seed, weather))
 }
 
+test "a hat that can't be dropped above him still has a true dimension" {
+  expect_annotations(Sheet(800248, :scorching))
+}
+
 // The leader of stop 7 went behind the caption of stop 6, which then seemed to point to both.
 test "a leader runs unbroken from its own caption" {
   sheet = Sheet(9828, :brisk)

@@ -1,5 +1,5 @@
 import ./daylight { is_shaded }
-import ./geometry { distance }
+import ./geometry { Point, distance }
 
 fn ink(strokes: [Stroke]) -> F64 { strokes.sum(stroke => length(stroke)) }
 
@@ -67,6 +67,22 @@ fn expect_trail_in_plain_view(commute: Commute) {
   }
 }
 
+fn dots(strokes: [Stroke]) -> List<Point> {
+  strokes.flat_map(stroke => resample(stroke, steps_in(length(stroke), 0.2)))
+}
+
+// Looks straight down from every bit of a lost hat, for 20 mm.
+fn expect_no_hat_over_him(litter: [Litter], visits: [Visit]) {
+  for hat in litter.filter(item => item.loss.item is :hat) {
+    bounds = hat.prop.bounds()
+    below = Rect { ..bounds, bottom: bounds.bottom + 20 }.grown(1)
+    snow = dots(visits.flat_map(visit => visit.figure.spirals)).filter(dot => below.has(dot))
+    for felt in dots(hat.prop.sketch.strokes) {
+      expect not snow.any(dot => (dot.x - felt.x).abs() <= 0.1 and 0 <= dot.y - felt.y <= 20)
+    }
+  }
+}
+
 fn expect_disaster(commute: Commute) {
   kerb = commute.visits[commute.street.van_stop() + 1]
   expect ink(kerb.trail) > 450
@@ -92,6 +108,12 @@ test "he doesn't melt in the shadow of his own dropped hat" {
   [hat] = commute.litter.filter(item => item.loss.item is :hat) else panic("he loses his hat")
   shade = daylight.shadows([hat.prop], commute.street.sun.reach)
   expect ink(convex.inside(commute.visits.flat_map(visit => visit.trail), shade)) == 0
+}
+
+test "a lost hat doesn't lie where he'd seem to be wearing it" {
+  commute = plan(800248, :scorching)
+  expect commute.litter.any(item => item.loss.item is :hat)
+  expect_no_hat_over_him(commute.litter, commute.visits)
 }
 
 // `plan` gives up after 200 streets. If even one in three will do, no seed should come to that.
