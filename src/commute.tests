@@ -1,5 +1,6 @@
 import ./daylight { is_shaded }
-import ./geometry { Point, distance }
+import ./geometry { Point, distance, line, xy }
+import ./snowman { Stance }
 
 fn ink(strokes: [Stroke]) -> F64 { strokes.sum(stroke => length(stroke)) }
 
@@ -99,6 +100,7 @@ test "every walk keeps the rules" (seed: Int, weather: Weather) {
   expect_van_to_let_him_down(commute)
   expect_unbroken_route(commute)
   expect_trail_in_plain_view(commute)
+  expect_no_hat_over_him(commute.litter, commute.visits)
   expect_disaster(commute)
 }
 
@@ -114,6 +116,29 @@ test "a lost hat doesn't lie where he'd seem to be wearing it" {
   commute = plan(800248, :scorching)
   expect commute.litter.any(item => item.loss.item is :hat)
   expect_no_hat_over_him(commute.litter, commute.visits)
+}
+
+// Real legs seldom pass over him, so this one is made to, at any height. He's at three stops, of
+// which the last is neither of the leg's own.
+test "a hat is dropped beside its leg, but never above him at any stop" (
+  seed: Int,
+  stance: Stance,
+) {
+  var rng = random.new(seed)
+  ledger = Ledger.at_home().after([:sun(rng.between(0, 1975))])
+  visits = [xy(-200, 0), xy(200, 0), xy(60 * rng.float() - 30, 0)].list().map(feet => {
+    pose = Pose { feet, facing: 1, stance, headgear: :nothing }
+    stop = Stop { episode: :dog, feet, facing: 1 }
+    Visit { stop, pose, ledger, figure: snowman.draw(ledger, pose) }
+  })
+
+  level = visits[2].figure.prop.bounds().top - 40 * rng.float()
+  leg: Leg = [Stretch { path: line(xy(-120, level), xy(120, level)), light: :shade }]
+  covers = visits.flat_map(visit => visit.figure.prop.sketch.covers)
+  lost = [Loss { item: :hat, missed_at: 1 }]
+  litter = scatter(lost, [leg], visits, covers, Sun { reach: xy(0.5, 0.4) })
+    else panic("there's room beside the leg")
+  expect_no_hat_over_him(litter, visits)
 }
 
 // `plan` gives up after 200 streets. If even one in three will do, no seed should come to that.
