@@ -31,6 +31,8 @@
 ## Other rules
 - Every walk has the lamppost, the ladder, the van, the runaway head and the dropped carrot. The other
   shelters are drawn from a catalogue. About one walk in five loses the hat and arrives under a pigeon.
+- No part of a lost hat lies within 20 mm straight above any of his spirals, at any stop, or within
+  about 2 mm of that space. It's dropped elsewhere beside its leg, or else the seed takes another street.
 - Only the three spirals are his line. His hat, coal, twigs, carrot and briefcase aren't counted.
 - He's in shade when the point where he touches the ground is.
 - He doesn't melt on a sunny stretch that stays within 0.6 mm of a shadow, since no trail would fit.

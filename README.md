@@ -126,6 +126,7 @@ its strokes and measuring the rest. They're full sheets, except where `--shortes
   one. That's also tried on streets with some 70 extra signs. A dimension's own lines may cross a sign.
 - A dropped thing's figure is 25 times its straight distance from his face, and its arrows are
   parallel to that line and as long.
+- No part of a lost hat lies within 20 mm straight above any of his spirals.
 - The title block has the true seed, weather and attendance, and its seed and weather draw the same
   file again. About as much of him arrives as is given above for that weather.
 - The route has no gaps, and neither furniture nor lettering covers the trail. The furniture, what he
@@ -149,8 +150,9 @@ its strokes and measuring the rest. They're full sheets, except where `--shortes
 ## What's checked as it runs
 It isn't proved that every seed gives a drawing. If one of these failed, the program would stop with
 an error and draw nothing.
-- It tries another street from the same seed if the trail doesn't fit in the open, and gives up after
-  200. About two in three fit, and a test fails if that drops below one in three.
+- It tries another street from the same seed if the trail doesn't fit in the open, or there's nowhere
+  to drop something, and gives up after 200. About two in three fit, and a test fails if that drops
+  below one in three.
 - There has to be room on the sheet for each callout and dimension, clear of the others' lettering
   and the signs. Lettering is only put where it leaves a place for the arrows of each dimension that's
   still to come.

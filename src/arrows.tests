@@ -237,8 +237,9 @@ test "a slanting dimension finds room, and keeps its figure close" {
   expect_annotations(Sheet(seed, weather))
 }
 
-test "a hat that can't be dropped above him still has a true dimension" {
-  expect_annotations(Sheet(800248, :scorching))
+// On the street that they take instead, he keeps his hat in the first, and loses it in the second.
+test "a seed that had no room for the hat but above him still has true dimensions" {
+  expect_annotations(Sheet(each(800248, 801552), :scorching))
 }
 
 // The leader of stop 7 went behind the caption of stop 6, which then seemed to point to both.

@@ -180,11 +180,12 @@ fn scatter(
   claim every Sun.cast(caster, _, _) returned _ { identical(caster, sun) }
 
   lines = visits.flat_map(visit => visit.trail + visit.shaded_route)
+  spirals = visits.flat_map(visit => visit.figure.spirals)
   var litter = List<Litter>()
   for loss in lost {
     path = legs[loss.missed_at - 1].flat_map(stretch => stretch.path)
     taken = covers + litter.map(earlier => Convex.of(earlier.prop.bounds()))
-    litter.push(try losses.drop(loss, path, taken, lines, sun))
+    litter.push(try losses.drop(loss, path, taken, lines, spirals, sun))
   }
 
   litter

@@ -66,24 +66,36 @@ fn has_room(litter: Litter, obstacles: [Convex], trails: [Stroke], sun: Sun) -> 
     and convex.inside(trails, sun.shadows(litter.prop)).is_empty()
 }
 
+// Returns where a hat would seem to be worn by this spiral: up to 20 mm above it, or very nearly.
+fn headroom(spiral: Stroke) -> Convex {
+  ball = Convex.around(spiral)
+  Convex.around(ball.corners + ball.moved(xy(0, -20)).corners).grown(2)
+}
+
 // Drops the item beside `route`, as near to its middle as there's room. Returns none if everywhere
-// is taken by an obstacle or a trail. A carrot attracts a pigeon, if that fits too.
+// is taken by an obstacle or a trail, or for a hat, is just above one of his spirals. A carrot
+// attracts a pigeon, if that fits too.
 pub fn drop(
   loss: Loss,
   route: [Point],
   obstacles: [Convex],
   trails: [Stroke],
+  spirals: [Stroke],
   sun: Sun,
 ) -> Litter? {
   claim every Sun.cast(caster, _, _) returned _ { identical(caster, sun) }
 
+  seems_worn: List<Convex> = if loss.item is :hat { spirals.map(headroom) } else { [] }
   course = resample(route, steps_in(length(route), 4))
   middle = course[course.size / 2]
   for has_pigeon in [loss.item is :carrot, false] {
     for point in course.sorted_by(point => distance(point, middle)) {
       for offset in [xy(0, 10), xy(0, -6), xy(0, 17), xy(0, -12), xy(-12, 0), xy(28, 0)] {
         litter = lying(loss, point + offset, has_pigeon)
-        if has_room(litter, obstacles, trails, sun) { return litter }
+        if has_room(litter, obstacles, trails, sun)
+            and convex.inside(litter.prop.sketch.strokes, seems_worn).is_empty() {
+          return litter
+        }
       }
     }
   }
@@ -117,15 +129,15 @@ test "a carrot isn't dropped on the trail, or where there's no room" {
   loss = Loss { item: :carrot, missed_at: 1 }
   route = [xy(0, 0), xy(40, 0)]
   trail = resample([xy(-20, 9), xy(60, 9)], 80)
-  expect (drop(loss, route, [], [trail], test_sun) else panic("there's room")).spot.y < 0
+  expect (drop(loss, route, [], [trail], [], test_sun) else panic("there's room")).spot.y < 0
 
   everywhere = Convex.around(geometry.ellipse(xy(20, 0), 90, 90))
-  expect drop(loss, route, [everywhere], [], test_sun) is none
+  expect drop(loss, route, [everywhere], [], [], test_sun) is none
 }
 
 test "nothing is dropped on top of something smaller, such as his head" {
   loss = Loss { item: :carrot, missed_at: 1 }
   head = Convex.around(geometry.ellipse(xy(14, 6), 3, 3))
-  litter = drop(loss, [xy(0, 0), xy(40, 0)], [head], [], test_sun) else panic("there's room")
+  litter = drop(loss, [xy(0, 0), xy(40, 0)], [head], [], [], test_sun) else panic("there's room")
   expect not litter.prop.bounds().touches(head.bounds)
 }

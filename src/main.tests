@@ -351,12 +351,13 @@ test "nothing changes without --shortest, or with 0" with scenarios {
   })
 }
 
-// The fingerprints are of files from before signs were spared.
+// The fingerprints are of files from before anything kept clear of signs or of his head.
 test "a sheet that's just over 3 mm clear of a fault stays as it was" with scenarios {
   (options, as_it_was) = each(
-    ("--seed 505 --weather brisk", "b706920f6362c3c2"),  // lettering is near a sign
-    ("--seed 742 --weather brisk", "0770781590acc576"),  // a leader is
-    ("--seed 28 --weather mild", "e30c7ca70e13ffad"),    // a dimension's own line crosses one
+    ("--seed 505 --weather brisk", "b706920f6362c3c2"),      // lettering is near a sign
+    ("--seed 742 --weather brisk", "0770781590acc576"),      // a leader is
+    ("--seed 28 --weather mild", "e30c7ca70e13ffad"),        // a dimension's own line crosses one
+    ("--seed 436 --weather scorching", "e4af41e0119904a1"),  // the hat is nearly above him
   )
   with_tool(() => { expect fingerprint(run_command(options).stdout) == as_it_was })
 }
