@@ -13,7 +13,7 @@ trail behind him, so you can measure both off the drawing and they'll add up.
 
 The seed picks the street, the sun and the mishaps, and is printed in the title block. The weather is
 `brisk`, `mild` or `scorching`, and about a fifth, a tenth or a fortieth of him arrives. Without
-`--weather`, the seed picks that too. About one seed in ten has a different street in other weather.
+`--weather`, the seed picks that too. About one seed in seven has a different street in other weather.
 It exits with 2 for a bad option, and 1 if it can't save.
 
 Open the file in a browser to see it on blue, or plot it in white on blue paper. It asks for pens of
@@ -23,8 +23,9 @@ Open the file in a browser to see it on blue, or plot it in white on blue paper.
 ## Leaving out the specks
 Hatching leaves specks where it meets an edge, and a pen makes a blot of each. `--shortest MM` leaves
 out the strokes that are shorter than MM millimetres, which is a number from 0 to 2. **Use 0.5 for a
-finished plot.** Larger settings suit a quick trial, but they take out dashes and parts of signs. By
-2, the parked van, its shadow and his dashed way through the shade are all but gone.
+finished plot.** Larger settings suit a quick trial, but they take out dashes and parts of signs. The
+parked van and its shadow start to go at 0.9, and are gone at 1. By 2, his dashed way through the shade
+is all but gone too.
 
 A stroke is measured along its length, to the nearest 0.01 mm, and one that's exactly MM long stays.
 The group `lettering` is left whole. So are his spirals and trails, even a ball that has melted to

@@ -335,6 +335,14 @@ test "--shortest 2 leaves out the dashes too, but not their group" with scenario
   })
 }
 
+test "the parked van's shadow starts to go at --shortest 0.9, and is gone at 1" with scenarios {
+  (shortest, dashes) = each(("0.8", 688), ("0.9", 294), ("1", 0))
+  with_tool(() => {
+    drawing = run_command("--seed 9 --weather brisk --shortest {shortest}").stdout
+    expect strokes_in(group(drawing, "lost-shadow")) == dashes
+  })
+}
+
 fn fingerprint(drawing: Str) -> Text { codec.hex(sha256.sha256(drawing)[..8]) }
 
 // The fingerprints are of files from before there was a --shortest.
