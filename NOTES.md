@@ -1,9 +1,7 @@
 # Notes
 
 ## Open questions
-- Should `--shortest` be able to take some of his line? The ticket spares only `lettering`, but a ball
-  that has nearly melted can be a 1 mm spiral, as at stop 11 of `--seed 332 --weather scorching`.
-  Leaving that out would break rules 1 and 10, so his spirals and trails are left whole too.
+None.
 
 ## Rules that must always hold
 1. No line is lost or invented. At every stop, the line in his body plus the trail so far is the line
@@ -69,5 +67,6 @@
   half rounds up, so 0.495 mm stays at 0.5. MM itself isn't rounded, so 0.50 mm goes at 0.501.
 - With `--shortest`, a plain sheet's strokes keep their order, and its groups keep their ids and
   places even if they're left empty.
-- `--shortest` spares only `lettering` and his line. Signs count as furniture, and the key's samples
-  lose their dashes as the street does.
+- `--shortest` never takes any of his spirals or trails, or of `lettering`, and it spares nothing else.
+  It counts signs as furniture, and the key's samples lose their dashes as the street does.
+- A cut may leave a short end at any `--shortest`, however many there are.

@@ -1,4 +1,5 @@
 # Reviews
+The owner has answered all that these two reviews left to decide. NOTES.md and README.md have the rules.
 
 ## 2027-01-07, at cac0104
 No bug found.
