@@ -1,4 +1,3 @@
-import arrays
 import cli
 import io
 import system
@@ -29,9 +28,9 @@ Options is cli.Cli {
 // A path with data in it would be shown as ./walk-1.svg, and wouldn't follow a link as --out does.
 const piece_numbers: [Literal; 4] = ["1", "2", "3", "4"]
 
-fn piece_paths(out: system.Setting) -> [Path; 4] {
+fn piece_paths(out: system.Setting) -> List<Path> {
   stem = if out.ends_with(".svg") and out.with_extension("") is some(bare) { bare } else { out }
-  arrays.map(piece_numbers, number => "{stem}-{number}.svg")
+  piece_numbers.map(number => "{stem}-{number}.svg")
 }
 
 fn warn_if_left_over(path: Path) {
@@ -53,7 +52,7 @@ fn warn_if_left_over(path: Path) {
 fn list_piece(piece: Piece, path: Path) { Console.print("{path.display()}: {plot.summary(piece)}") }
 
 // Stops saving at a piece that can't be saved. Returns the exit code.
-fn save_pieces(cut: [Piece], paths: [Path; 4]) -> u8 {
+fn save_pieces(cut: [Piece], paths: [Path]) -> u8 {
   // Nobody is told of a piece that isn't there.
   claim before list_piece(_, path) { io.save(path) returned _ }
   claim never uses Console except [list_piece]
