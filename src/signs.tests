@@ -6,16 +6,20 @@ import ./picture
 import ./reader
 import ./sheets { Sheet }
 
-// One line of a sign. `box` is the smallest around what he doesn't hide of its letters.
+// One line of a sign. `box` is the smallest around what isn't hidden of its letters.
 data Sign { text: Text, box: Rect }
 
 fn find_signs(sheet: Sheet) -> List<Sign> {
   walk = sheet.walk
-  in_front = (
+  his_things = (
     walk.visits.map(visit => visit.figure.prop) + walk.litter.map(item => item.prop)
   ).flat_map(prop => prop.sketch.covers.map(cover => cover.grown(1)))
 
-  walk.street.all_props().flat_map(prop => {
+  furniture = walk.street.all_props()
+  furniture.flat_map(prop => {
+    nearer = furniture.filter(other => other.foot.y > prop.foot.y)
+    in_front = nearer.flat_map(other => other.sketch.covers) + his_things
+
     // A window's bar can be read as an I, but every sign has a few letters.
     rows = reader.read_page(prop.sketch.strokes).lines.filter(row => row.text.size > 3)
     rows.filter_map(row => {
