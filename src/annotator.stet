@@ -168,8 +168,11 @@ fn leader_drafts(size: Point, targets: [(Point, F64)], spacing: F64) -> List<Dra
 
 // Finds room near the targets, or failing that, farther off.
 fn Annotator.on_a_leader(self, size: Point, targets: [(Point, F64)]) -> Draft {
-  for spacing in [3.0, 7.0, 18.0] {
-    if @least_harmful(leader_drafts(size, targets, spacing)) is some(draft) { return draft }
+  // The nearest may be in front of a sign, so the last resort is to aim at each in turn.
+  for aim in [copy targets] + targets.chunks(1).map(one => copy one) {
+    for spacing in [3.0, 7.0, 18.0] {
+      if @least_harmful(leader_drafts(size, aim, spacing)) is some(draft) { return draft }
+    }
   }
 
   panic("the sheet has room somewhere")

@@ -69,3 +69,15 @@ test "lettering leaves a dimension a place that a leader can point to" {
   annotator.dimension(extent, "250")
   expect convex.inside(annotator.lines, annotator.blanks[..1]) == []
 }
+
+// The only room is above him, and from there the nearest ball is his head.
+test "if his head is in front of a sign, the leader goes to another ball" {
+  var annotator = Annotator.new(sheet)
+  annotator.avoid_shapes([Convex.of(Rect { ..sheet, top: 175 })], :essential)
+  (base, head) = (xy(150, 192), xy(150, 180))
+  sign = box_around(head, xy(20, 4))
+  annotator.spare_sign(sign)
+  annotator.call_out(9, "READS LABEL", [(base, 2.0), (head, 2.0)])
+  expect distance(annotator.lines[0][1], base).is_near(2, 1e-9)
+  expect convex.inside(annotator.lines, [Convex.of(sign)]) == []
+}

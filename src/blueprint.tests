@@ -111,6 +111,13 @@ test "no annotation spoils a sign, even in a street that's full of them" (
   expect_unspoiled_signs(Sheet.showing(draw_walk(walk, seed), walk))
 }
 
+// At stop 11, one of the signs takes in his head, and the only room for a caption is above him.
+test "a sign behind his head doesn't stop the drawing" {
+  var walk = commute.plan(171, :scorching)
+  put_up_signs(edit walk, 171)
+  expect_unspoiled_signs(Sheet.showing(draw_walk(walk, 171), walk))
+}
+
 fn stop_beside(sheet: Sheet, place: Str) -> Int {
   1
     + (schedule_row(sheet, "PLACE").find_where(entry => entry == place)
