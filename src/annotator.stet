@@ -97,11 +97,6 @@ fn Annotator.spoils_a_sign(self, draft: Draft) -> Bool {
     or (draft.is_leader and not convex.inside(draft.lines, @signs).is_empty())
 }
 
-// Returns whether a leader may point to where a dimension's arrows meet.
-fn Annotator.can_point_to(self, dimension: [Stroke]) -> Bool {
-  not @signs.any(sign => sign.bounds.has(dimension[0][0]))
-}
-
 // A thin line can cross nearly anything, but a short one is easier to follow. Returns none if a
 // line leaves the sheet, or goes behind lettering.
 fn Annotator.line_harm(self, lines: [Stroke]) -> F64? {
@@ -120,11 +115,12 @@ fn Annotator.harm(self, draft: Draft) -> F64? {
   cells.sum(cell => @costs[cell]) + try @line_harm(draft.lines)
 }
 
-// Returns whether every awaited dimension could still be drawn, with lettering in this box.
+// Returns whether every awaited dimension could still be drawn, with lettering in this box. Its
+// arrows have to meet clear of the signs, since its figure may need a leader to them.
 fn Annotator.leaves_room(self, box: Rect) -> Bool {
   @awaited.all(extent => extent.placings().any(placing => {
     @line_harm(placing.lines) is not none
-      and @can_point_to(placing.lines)
+      and not @signs.any(sign => sign.bounds.has(placing.from.mix(placing.to, 0.5)))
       and convex.inside(placing.lines, [Convex.of(box)]).is_empty()
   }))
 }
@@ -167,7 +163,7 @@ fn leader_drafts(size: Point, targets: [(Point, F64)], spacing: F64) -> List<Dra
 }
 
 // Finds room near the targets, or failing that, farther off.
-fn Annotator.on_a_leader(self, size: Point, targets: [(Point, F64)]) -> Draft {
+fn Annotator.on_a_leader(self, size: Point, targets: [(Point, F64)]) -> Draft? {
   // The nearest may be in front of a sign, so the last resort is to aim at each in turn.
   for aim in [copy targets] + targets.chunks(1).map(one => copy one) {
     for spacing in [3.0, 7.0, 18.0] {
@@ -175,7 +171,7 @@ fn Annotator.on_a_leader(self, size: Point, targets: [(Point, F64)]) -> Draft {
     }
   }
 
-  panic("the sheet has room somewhere")
+  none
 }
 
 fn Annotator.rule(edit self, lines: [Stroke]) {
@@ -230,7 +226,7 @@ pub fn Annotator.call_out(edit self, number: Int?, text: Str, targets: [(Point, 
 
   indent: F64 = if number is none { 0 } else { 2 * balloon_radius + 1.5 }
   size = text_size(text).max(xy(0, indent)) + xy(indent, 0)
-  box = @settle(@on_a_leader(size, targets))
+  box = @settle(@on_a_leader(size, targets) else panic("the sheet has room somewhere"))
   @write(text, Rect { ..box, left: box.left + indent }, :left)
   if number is some(n) {
     center = xy(box.left + balloon_radius + 0.5, box.center().y)
@@ -250,11 +246,19 @@ fn depth(size: Point, direction: Point) -> F64 {
 // With no room to letter a dimension beside its arrows, this draws them, and returns a note whose
 // leader points to where they meet.
 fn Annotator.lettered_apart(edit self, drafts: [Draft], size: Point) -> Draft {
-  clear = drafts.filter(draft => @line_harm(draft.lines) is not none and @can_point_to(draft.lines))
-  plainest = clear.min_by(draft => @line_harm(draft.lines) else F64.infinity())
-  lines = (plainest else panic("a dimension fits on the sheet")).lines
-  @rule(lines)
-  @on_a_leader(size, [(lines[0][0], 0.0)])
+  clear = drafts.filter_map(draft => (try @line_harm(draft.lines), copy draft.lines))
+
+  // The plainest arrows nearly always do, but signs may leave no way for a leader to reach them.
+  for (_, lines) in clear.sorted_by(((harm, _)) => harm) {
+    var trial = copy self
+    trial.rule(lines)
+    if trial.on_a_leader(size, [(lines[0][0], 0.0)]) is some(note) {
+      @rule(lines)
+      return note
+    }
+  }
+
+  panic("a dimension fits on the sheet")
 }
 
 // One place for a dimension: the tips of its arrows, and those arrows with their extension lines.

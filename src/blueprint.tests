@@ -100,22 +100,26 @@ fn put_up_signs(edit walk: Commute, seed: Int) {
   }
 }
 
+fn expect_room_among_signs(seed: Int, weather: Weather) {
+  var walk = commute.plan(seed, weather)
+  put_up_signs(edit walk, seed)
+  expect_unspoiled_signs(Sheet.showing(draw_walk(walk, seed), walk))
+}
+
 // A real street has so few signs that annotations would nearly always miss them by luck.
 test "no annotation spoils a sign, even in a street that's full of them" (
   seed: Int,
   weather: Weather,
 ) {
   set_time_limit(120s)
-  var walk = commute.plan(seed, weather)
-  put_up_signs(edit walk, seed)
-  expect_unspoiled_signs(Sheet.showing(draw_walk(walk, seed), walk))
+  expect_room_among_signs(seed, weather)
 }
 
-// At stop 11, one of the signs takes in his head, and the only room for a caption is above him.
-test "a sign behind his head doesn't stop the drawing" {
-  var walk = commute.plan(171, :scorching)
-  put_up_signs(edit walk, 171)
-  expect_unspoiled_signs(Sheet.showing(draw_walk(walk, 171), walk))
+// In the first, a sign takes in his head at stop 11, and the only room for a caption is above him.
+// In the second, signs hem in the plainest arrows of a figure that needs a leader.
+test "signs in a leader's way don't stop the drawing" {
+  (seed, weather) = each((171, Weather.scorching), (1412, Weather.mild))
+  expect_room_among_signs(seed, weather)
 }
 
 fn stop_beside(sheet: Sheet, place: Str) -> Int {
