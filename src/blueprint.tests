@@ -86,6 +86,20 @@ test "the lettering says what's drawn, keeps off his line and the signs, and is 
   }
 }
 
+test "the title block gives the whole of the lowest seed, with its minus sign" {
+  expect field(Sheet(Int.min_value(), :scorching), "SEED") == "-9223372036854775808"
+}
+
+test "seed 7 picks scorching weather, and he arrives under a pigeon" {
+  sheet = Sheet.showing(draw(7, none), commute.plan(7, none))
+  expect field(sheet, "WEATHER") == "SCORCHING" and sheet.says("UNDER A PIGEON")
+}
+
+test "a seed that takes another street for the hat's sake may keep the hat" {
+  sheet = Sheet(800248, :scorching)
+  expect sheet.says("UNDER A HAT") and not sheet.says("HAT TO HEAD")
+}
+
 // As in any real street, no sign is at his feet, or just where a note has to point.
 fn put_up_signs(edit walk: Commute, seed: Int) {
   needed = walk.visits.map(visit => visit.stop.feet)

@@ -20,10 +20,13 @@ test "it saves the same drawing that it prints" with scenarios {
 
 test "a drawing that can't be saved is reported" with scenarios {
   with_tool(() => {
-    expect run_command("--out missing/walk.svg") == CommandResult {
+    folders_before = folders()
+    expect run_command("{each("", "--seed 7 ")}--out missing/walk.svg") == CommandResult {
       exit_code: 1,
       stderr: "snowman: \"missing/walk.svg\": no such file or folder\n",
     }
+
+    expect saved_files() == [] and folders() == folders_before
   })
 }
 
@@ -78,6 +81,12 @@ fn saved_files() -> List<Text> {
   names.sorted()
 }
 
+fn folders() -> List<Text> {
+  var names = List<Text>()
+  main_host().edit_disk(disk => { names = disk.folders.keys() })
+  names
+}
+
 fn expect_plot(options: Str, lines: [Str]) {
   expect run_command(options) == CommandResult { stdout: lines.join("\n") + "\n" }
   expect saved_files() == lines.map(line => "{line.cut(':').0}")
@@ -125,6 +134,28 @@ test "only .svg is taken off --out, and other files are left alone" with scenari
   })
 }
 
+test "any other extension stays in the pieces' names" with scenarios {
+  with_tool(() => expect_plot("--seed 7 --plot a3 --out walk.v2", [
+    "walk.v2-1.svg: left, fine 11.8 m, medium 14.5 m, bold 1.7 m",
+    "walk.v2-2.svg: right, fine 7.1 m, medium 16.1 m, bold 4.0 m",
+  ]))
+}
+
+test "the lowest seed can be plotted" with scenarios {
+  with_tool(() => {
+    expect_plot("--seed=-9223372036854775808 --weather scorching --plot a2 --out walk.svg", [
+      "walk-1.svg: whole, fine 18.5 m, medium 32.5 m, bold 5.6 m",
+    ])
+  })
+}
+
+test "so can a seed whose first street has no room for the hat" with scenarios {
+  with_tool(() => expect_plot("--seed 800248 --weather scorching --plot a3 --out walk.svg", [
+    "walk-1.svg: left, fine 11.7 m, medium 15.7 m, bold 1.7 m",
+    "walk-2.svg: right, fine 6.7 m, medium 17.4 m, bold 3.9 m",
+  ]))
+}
+
 test "it stops at a piece that can't be saved, and the earlier ones stay" with scenarios {
   with_tool(() => {
     write_file("walk-2.svg/keep.txt", "a folder is in the way\n")
@@ -164,6 +195,20 @@ test "a leftover is found past a gap, but not past the fourth piece" with scenar
 
     expect is_drawing("plans/walk-1.svg")
     expect saved("plans/walk-4.svg") == old_piece and saved("plans/walk-5.svg") == "not a piece\n"
+  })
+}
+
+test "a folder with a piece's name is a leftover too" with scenarios {
+  with_tool(() => {
+    write_file("walk-3.svg/keep.txt", "a folder has a piece's name\n")
+    outcome = run_command("--seed 77001 --weather scorching --plot a2 --out walk.svg")
+    expect outcome == CommandResult {
+      stdout: "walk-1.svg: whole, fine 18.0 m, medium 32.9 m, bold 5.6 m\n",
+      stderr: "snowman: walk-3.svg is left over from an earlier plot\n",
+    }
+
+    expect saved_files() == ["walk-1.svg", "walk-3.svg/keep.txt"]
+    expect saved("walk-3.svg/keep.txt") == "a folder has a piece's name\n"
   })
 }
 
@@ -280,9 +325,18 @@ test "a name that's too long for any file gets just the one error" with scenario
 }
 
 fn expect_refusal(options: Str, words: [Str]) {
+  folders_before = folders()
   outcome = run_command(options)
-  expect outcome.exit_code == 2 and outcome.stdout == "" and saved_files() == []
+  expect outcome.exit_code == 2 and outcome.stdout == ""
+  expect saved_files() == [] and folders() == folders_before
   for word in words { expect outcome.stderr.contains(word) }
+}
+
+test "a refusal says what's wrong with the weather or the seed" with scenarios {
+  with_tool(() => {
+    expect_refusal("--seed 9 --weather drizzle --out walk.svg", ["brisk", "mild", "scorching"])
+    expect_refusal("--seed 9223372036854775808 --out walk.svg", ["--seed"])
+  })
 }
 
 test "--plot is refused without --out, or with an unknown size" with scenarios {
@@ -388,6 +442,18 @@ test "a stroke is measured whole, before any cut" with scenarios {
       "walk-4.svg: bottom right, fine 3.7 m, medium 6.9 m, bold 2.9 m",
     ])
     expect saved_strokes() == [700, 920, 1277, 1126]
+  })
+}
+
+// test/pieces.py adds up his line over these four pieces.
+test "a walk with spirals of 1 mm can be plotted at --shortest 2" with scenarios {
+  with_tool(() => {
+    expect_plot("--seed 332 --weather scorching --shortest 2 --plot a4 --out walk.svg", [
+      "walk-1.svg: top left, fine 2.9 m, medium 10.4 m, bold 0.7 m",
+      "walk-2.svg: top right, fine 4.6 m, medium 9.0 m, bold 0.6 m",
+      "walk-3.svg: bottom left, fine 4.3 m, medium 6.1 m, bold 2.2 m",
+      "walk-4.svg: bottom right, fine 5.6 m, medium 6.7 m, bold 1.7 m",
+    ])
   })
 }
 

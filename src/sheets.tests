@@ -26,6 +26,8 @@ pub fn Sheet.strokes(self, name: Str) -> List<Stroke> { strokes_of(@layers, name
 
 pub fn Sheet.ink(self, name: Str) -> F64 { @strokes(name).sum(stroke => length(stroke)) }
 
+pub fn Sheet.says(self, words: Str) -> Bool { @page.lines.any(line => line.text.contains(words)) }
+
 // Stops are numbered from 1, as they are on the sheet.
 pub fn Sheet.stop_count(self) -> Int { @layers.count(layer => layer.name.starts_with("body-")) }
 
