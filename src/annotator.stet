@@ -1,25 +1,19 @@
 // Finds room on a crowded drawing for callouts and dimensions. It keeps a grid of how much it would
 // matter to write over each place, tries many positions, and takes the least harmful.
 import ./convex { Convex }
+import ./costs { CostMap, Worth }
 import ./geometry {
-  Point, Rect, Stroke, circle, closed, distance, ellipse, length, line, resample, steps_in, xy,
+  Point, Rect, Stroke, arrow, circle, closed, distance, ellipse, length, line, resample, steps_in,
+  xy,
 }
 import ./lettering
 
-const cell_size = 1.5
 const text_height = 3.3
 const line_height = 5.0
 const balloon_radius = 3.8
 
 // It's wider than the pen, so that ink which misses a sign doesn't touch it either.
 const sign_margin = 0.5
-
-// The cost of writing over one cell. What's essential is never written over.
-pub table Worth | cost: F64 {
-  ground        | 0.25
-  furniture     | 6
-  essential     | 1000
-}
 
 // What a dimension measures: the distance from a to b along `axis`, which is a unit vector.
 pub data Extent { a: Point, b: Point, axis: Point }
@@ -28,8 +22,7 @@ pub data Extent { a: Point, b: Point, axis: Point }
 // one annotation's lines keep out of another's blank, or they would seem to start from there.
 pub type Annotator {
   area: Rect,
-  columns: Int,
-  costs: List<F64>,
+  costs: CostMap,
   signs: List<Convex> = [],
   awaited: List<Extent> = [],  // the dimensions that are still to be drawn
   pub readonly lines: List<Stroke> = [],
@@ -37,52 +30,14 @@ pub type Annotator {
   pub readonly blanks: List<Convex> = [],
 }
 
-pub fn Annotator.new(area: Rect) -> Annotator {
-  columns = steps_in(area.width(), cell_size)
-  Annotator { area, columns, costs: List.filled(columns * steps_in(area.height(), cell_size), 0.0) }
-}
-
-// Returns the column and row of the cell that's nearest to the point.
-fn Annotator.place(self, point: Point) -> (Int, Int) {
-  (
-    ((point.x - @area.left) / cell_size).to_int_clamped(0, @columns - 1),
-    ((point.y - @area.top) / cell_size).to_int_clamped(0, @costs.size / @columns - 1),
-  )
-}
-
-fn Annotator.cells_along(self, stroke: [Point]) -> List<Int> {
-  resample(stroke, steps_in(length(stroke), cell_size / 2)).map(point => {
-    (column, row) = @place(point)
-    row * @columns + column
-  })
-}
-
-fn Annotator.cells_in(self, rect: Rect) -> List<Int> {
-  (left, top) = @place(xy(rect.left, rect.top))
-  (right, bottom) = @place(xy(rect.right, rect.bottom))
-  var cells = List<Int>()
-  for row in top..=bottom {
-    for column in left..=right { cells.push(row * @columns + column) }
-  }
-
-  cells
-}
+pub fn Annotator.new(area: Rect) -> Annotator { Annotator { area, costs: CostMap(area) } }
 
 pub fn Annotator.avoid(edit self, strokes: [Stroke], worth: Worth) {
-  for stroke in strokes {
-    for cell in @cells_along(stroke) { @costs[cell] = max(@costs[cell], worth.cost) }
-  }
+  @costs.mark_strokes(strokes, worth)
 }
 
 pub fn Annotator.avoid_shapes(edit self, shapes: [Convex], worth: Worth) {
-  for shape in shapes {
-    for cell in @cells_in(shape.bounds) {
-      center = xy(F64(cell % @columns), F64(cell / @columns)) + 0.5
-      if shape.has(xy(@area.left, @area.top) + center * cell_size) {
-        @costs[cell] = max(@costs[cell], worth.cost)
-      }
-    }
-  }
+  @costs.mark_shapes(shapes, worth)
 }
 
 // No lettering or leader will enter this box, though a dimension's own lines may. The grid is too
@@ -97,22 +52,18 @@ fn Annotator.spoils_a_sign(self, draft: Draft) -> Bool {
     or (draft.is_leader and not convex.inside(draft.lines, @signs).is_empty())
 }
 
-// A thin line can cross nearly anything, but a short one is easier to follow. Returns none if a
-// line leaves the sheet, or goes behind lettering.
+// Returns none if a line leaves the sheet, or goes behind lettering.
 fn Annotator.line_harm(self, lines: [Stroke]) -> F64? {
   if not lines.all(stroke => stroke.all(point => @area.grown(-1).has(point))) { return none }
   if not convex.inside(lines, @blanks).is_empty() { return none }
-  lines.sum(stroke => @cells_along(stroke).sum(cell => 1 + min(@costs[cell], 30) / 4))
+  @costs.line_cost(lines)
 }
 
 // Returns none if the draft won't do at any price.
 fn Annotator.harm(self, draft: Draft) -> F64? {
   if not draft.box.corners().all(corner => @area.grown(-1).has(corner)) { return none }
-
-  // The margin takes in any cell whose corner a stroke cuts without being sampled there.
-  cells = @cells_in(draft.box.grown(cell_size / 2))
-  if cells.any(cell => @costs[cell] == Worth.essential.cost) { return none }
-  cells.sum(cell => @costs[cell]) + try @line_harm(draft.lines)
+  if @costs.has_essential_under(draft.box) { return none }
+  @costs.lettering_cost(draft.box) + try @line_harm(draft.lines)
 }
 
 // Returns whether every awaited dimension could still be drawn, with lettering in this box. Its
@@ -210,13 +161,6 @@ fn Annotator.write(edit self, text: Str, box: Rect, align: lettering.Align) {
       lettering.write(row, xy(x, top + 4.4 + F64(at) * line_height), text_height, align)
     )
   }
-}
-
-// Returns a line that ends in an arrowhead at `tip`. On a short line, the head is made smaller.
-pub fn arrow(tail: Point, tip: Point) -> List<Stroke> {
-  back = (tail - tip).normalize_or_zero() * min(3.6, 0.75 * distance(tail, tip))
-  spread = back.perpendicular() * 0.2
-  [line(tail, tip), closed([tip, tip + back + spread, tip + back - spread])]
 }
 
 // Writes a note, with a leader to the rim of one of the `targets`, which are circles with a center

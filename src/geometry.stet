@@ -39,6 +39,13 @@ pub fn ellipse(center: Point, radius_x: F64, radius_y: F64) -> List<Point> {
 
 pub fn circle(center: Point, radius: F64) -> Stroke { closed(ellipse(center, radius, radius)) }
 
+// Returns a line that ends in an arrowhead at `tip`. On a short line, the head is made smaller.
+pub fn arrow(tail: Point, tip: Point) -> List<Stroke> {
+  back = (tail - tip).normalize_or_zero() * min(3.6, 0.75 * distance(tail, tip))
+  spread = back.perpendicular() * 0.2
+  [line(tail, tip), closed([tip, tip + back + spread, tip + back - spread])]
+}
+
 // Returns points that are evenly spread along the stroke, from one end to the other.
 pub fn resample(stroke: [Point], steps: Int) -> Stroke {
   require stroke.size >= 2, steps >= 1

@@ -2,10 +2,9 @@
 // title.
 import math { tau }
 import random { Rng }
-import ./annotator { arrow }
 import ./commute { Commute, Visit }
 import ./convex { Convex }
-import ./geometry { Point, Rect, Stroke, circle, closed, dashed, heading, line, xy }
+import ./geometry { Point, Rect, Stroke, arrow, circle, closed, dashed, heading, line, xy }
 import ./ledger { Ledger, line_at_home }
 import ./lettering { Align }
 import ./picture

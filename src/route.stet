@@ -2,47 +2,26 @@
 // because a trail that was hidden there would be line that the drawing had lost.
 import ./convex { Convex }
 import ./geometry { Point, Rect, Stroke, distance, length, resample, steps_in, xy }
+import ./grid { Grid }
 
 const cell_size = 2.0
 
 // How far he'd like to stay from things, so that his trail has room to wriggle.
 const elbow_room = 6.0
 
-// A grid of what it costs to go a millimetre, which is never less than 1.
-pub type Terrain { area: Rect, columns: Int, rows: Int, costs: List<F64> }
-
-fn Terrain.center(self, cell: Int) -> Point {
-  xy(@area.left, @area.top) + (xy(F64(cell % @columns), F64(cell / @columns)) + 0.5) * cell_size
-}
-
-// Returns the column and row of the cell that's nearest to the point.
-fn Terrain.place(self, point: Point) -> (Int, Int) {
-  (
-    ((point.x - @area.left) / cell_size).to_int_clamped(0, @columns - 1),
-    ((point.y - @area.top) / cell_size).to_int_clamped(0, @rows - 1),
-  )
-}
-
-fn Terrain.cell(self, point: Point) -> Int {
-  (column, row) = @place(point)
-  row * @columns + column
-}
+// What it costs to go a millimetre in each cell, which is never less than 1.
+pub type Terrain { grid: Grid, costs: List<F64> }
 
 // Returns each cell's distance from the shapes, up to `limit`.
-fn Terrain.clearances(self, shapes: [Convex], limit: F64) -> List<F64> {
-  var clearances = List.filled(@columns * @rows, limit)
+fn clearances(grid: Grid, shapes: [Convex], limit: F64) -> List<F64> {
+  var nearest = List.filled(grid.cell_count(), limit)
   for at, shape in shapes {
-    bounds = shape.bounds.grown(limit)
-    (left, top) = @place(xy(bounds.left, bounds.top))
-    (right, bottom) = @place(xy(bounds.right, bounds.bottom))
-    for row in top..=bottom {
-      for cell in row * @columns + left..=row * @columns + right {
-        clearances[cell] = convex.clearance(@center(cell), shapes[at..at + 1], clearances[cell])
-      }
-    }
+    grid.for_each_cell_in(shape.bounds.grown(limit), cell => {
+      nearest[cell] = convex.clearance(grid.center(cell), shapes[at..at + 1], nearest[cell])
+    })
   }
 
-  clearances
+  nearest
 }
 
 fn cost(to_shade: F64, to_obstacle: F64) -> F64 {
@@ -53,13 +32,10 @@ fn cost(to_shade: F64, to_obstacle: F64) -> F64 {
 }
 
 pub fn Terrain.survey(area: Rect, shade: [Convex], obstacles: [Convex]) -> Terrain {
-  (columns, rows) = (steps_in(area.width(), cell_size), steps_in(area.height(), cell_size))
-  grid = Terrain { area, columns, rows, costs: [] }
-  (to_shade, to_obstacle) = (grid.clearances(shade, 2), grid.clearances(obstacles, elbow_room))
-  Terrain {
-    ..grid,
-    costs: List.filled_by(columns * rows, cell => cost(to_shade[cell], to_obstacle[cell])),
-  }
+  grid = Grid(area, cell_size)
+  (to_shade, to_obstacle) = (clearances(grid, shade, 2), clearances(grid, obstacles, elbow_room))
+  costs = List.filled_by(grid.cell_count(), cell => cost(to_shade[cell], to_obstacle[cell]))
+  Terrain { grid, costs }
 }
 
 const moves = [(1, 0), (-1, 0), (0, 1), (0, -1), (1, 1), (1, -1), (-1, 1), (-1, -1)]
@@ -69,29 +45,30 @@ fn is_cheaper(a: (F64, Int), b: (F64, Int)) -> Bool { a.0 < b.0 }
 // Returns the centers of the cells on the cheapest way, found by A*, without the first and the
 // last.
 fn Terrain.search(self, from: Point, to: Point) -> List<Point> {
-  (start, goal) = (@cell(from), @cell(to))
+  (columns, rows) = (@grid.columns, @grid.rows)
+  (start, goal) = (@grid.cell_at(from), @grid.cell_at(to))
   var spent = List.filled(@costs.size, F64.infinity()), came_from = List.filled(@costs.size, start)
   var frontier = Heap<(F64, Int)>()
   spent[start] = 0
   frontier.push((0.0, start), is_cheaper)
   while frontier.pop(is_cheaper) is some((_, cell)) and cell != goal {
     for (right, down) in moves {
-      (column, row) = (cell % @columns + right, cell / @columns + down)
-      if not (0 <= column < @columns and 0 <= row < @rows) { continue }
+      (column, row) = (cell % columns + right, cell / columns + down)
+      if not (0 <= column < columns and 0 <= row < rows) { continue }
 
-      next = row * @columns + column
+      next = row * columns + column
       total = spent[cell] + @costs[next] * xy(F64(right), F64(down)).length() * cell_size
       if total < spent[next] {
         spent[next] = total
         came_from[next] = cell
-        frontier.push((total + distance(@center(next), to), next), is_cheaper)
+        frontier.push((total + distance(@grid.center(next), to), next), is_cheaper)
       }
     }
   }
 
   var way = List<Point>(), cell = came_from[goal]
   while cell != start {
-    way.push(@center(cell))
+    way.push(@grid.center(cell))
     cell = came_from[cell]
   }
 
