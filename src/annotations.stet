@@ -1,12 +1,14 @@
 // Records the walk solemnly, in callouts and dimensions.
 import random { Rng }
-import ./annotator { Annotator, Extent }
+import ./annotator { Annotator }
 import ./captions
 import ./commute { Commute, Visit }
 import ./convex { Convex }
+import ./extents { Extent }
 import ./geometry { Point, Rect, xy }
 import ./losses { Litter }
 import ./picture
+import ./room { Room }
 import ./street { scale, view }
 
 const across = xy(1, 0)
@@ -50,39 +52,40 @@ fn height_dimension(first: Visit, last: Visit) -> Dimension {
   Dimension { extent: height(last), label: "HT", comment: "/(WAS {in_street(height(first))})" }
 }
 
-// Returns an annotator that knows what's already on the sheet.
-fn survey(commute: Commute) -> Annotator {
+// Returns the room that the street and the walk leave for annotations.
+fn survey(commute: Commute) -> Room {
   street = commute.street
-  var notes = Annotator.new(view)
-  notes.avoid_shapes(street.shade(true) + street.shade(false), :ground)
-  notes.avoid(street.markings(), :ground)
+  var room = Room(view)
+  room.avoid_shapes(street.shade(true) + street.shade(false), :ground)
+  room.avoid(street.markings(), :ground)
   for prop in street.all_props() {
-    notes.avoid_shapes(prop.sketch.covers, :furniture)
-    notes.avoid(prop.sketch.strokes, :furniture)
+    room.avoid_shapes(prop.sketch.covers, :furniture)
+    room.avoid(prop.sketch.strokes, :furniture)
   }
 
-  for sign in picture.visible_signs(commute) { notes.spare_sign(sign) }
+  for sign in picture.visible_signs(commute) { room.spare_sign(sign) }
 
   for item in commute.litter {
-    notes.avoid_shapes([Convex.of(item.prop.bounds().grown(2))], :essential)
+    room.avoid_shapes([Convex.of(item.prop.bounds().grown(2))], :essential)
   }
 
   for visit in commute.visits {
-    notes.avoid_shapes(visit.figure.prop.sketch.covers.map(cover => cover.grown(2)), :essential)
-    notes.avoid(visit.trail + visit.shaded_route + visit.figure.spirals, :essential)
+    room.avoid_shapes(visit.figure.prop.sketch.covers.map(cover => cover.grown(2)), :essential)
+    room.avoid(visit.trail + visit.shaded_route + visit.figure.spirals, :essential)
   }
 
-  notes
+  room
 }
 
 pub fn annotate(commute: Commute, edit rng: Rng) -> Annotator {
   (street, visits) = (commute.street, commute.visits)
-  var notes = survey(commute)
-
   leads = visits.filter(visit => visit.stop.episode is :overtaking).map(lead_dimension)
   mishaps = leads + commute.litter.map(item => loss_dimension(item, visits[item.loss.missed_at]))
   arrival = height_dimension(visits[0], visits[visits.size - 1])
-  for dimension in mishaps + [arrival] { notes.keep_room_for(dimension.extent) }
+
+  var room = survey(commute)
+  for dimension in mishaps + [arrival] { room.keep_for(dimension.extent) }
+  var notes = Annotator(room)
 
   // Dimensions go first, since they have fewer places to choose from.
   for mishap in mishaps { measure(edit notes, mishap) }

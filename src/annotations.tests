@@ -3,7 +3,8 @@ import ./commute { Weather }
 fn expect_clear_lettering(seed: Int, weather: Weather) {
   walk = commute.plan(seed, weather)
   var rng = random.new(seed)
-  blanks = annotate(walk, edit rng).blanks
+  notes = annotate(walk, edit rng)
+  blanks = notes.blanks()
   expect convex.inside(walk.visits.flat_map(visit => visit.trail + visit.figure.spirals), blanks)
     == []
   for at, blank in blanks {
@@ -26,7 +27,7 @@ test "lettering keeps clear where the scribble leaves no room nearby" {
 }
 
 test "a dimension gives the distance in the street, not on the paper" {
-  var measured = Annotator.new(view), expected = Annotator.new(view)
+  var measured = Annotator(Room(view)), expected = Annotator(Room(view))
   extent = Extent { a: xy(150, 90), b: xy(100, 100), axis: across }
   measure(edit measured, Dimension { extent, label: "HEAD LEADS BY" })
   expected.dimension(extent, "HEAD LEADS BY 1250")

@@ -21,8 +21,9 @@ fn draw_walk(walk: Commute, seed: Int) -> List<Layer> {
   var wording = random.stream(seed, 1)
   notes = annotations.annotate(walk, edit wording)
   paperwork = panels.draw(walk, seed, edit wording)
-  picture.draw(walk, notes.blanks, notes.lanes()) + [
-    Layer { name: "dimensions", pen: :medium, strokes: convex.outside(notes.lines, notes.blanks) },
+  blanks = notes.blanks()
+  picture.draw(walk, blanks, notes.lanes()) + [
+    Layer { name: "dimensions", pen: :medium, strokes: convex.outside(notes.lines, blanks) },
     Layer { name: "rules", pen: :fine, strokes: paperwork.rules },
     Layer { name: "border", pen: :bold, strokes: paperwork.bold },
     Layer { name: "lettering", pen: :medium, strokes: notes.letters + paperwork.letters },

@@ -91,6 +91,10 @@ pub fn Rect.around(points: [Point]) -> Rect {
   Rect { left: low.x, top: low.y, right: high.x, bottom: high.y }
 }
 
+pub fn Rect.centered(center: Point, size: Point) -> Rect {
+  Rect.around([center - size / 2, center + size / 2])
+}
+
 pub fn Rect.width(self) -> F64 { @right - @left }
 pub fn Rect.height(self) -> F64 { @bottom - @top }
 pub fn Rect.center(self) -> Point { xy(@left + @right, @top + @bottom) / 2 }
