@@ -3,7 +3,7 @@ import random { Rng }
 import ./convex { Convex }
 import ./geometry { Rect, Stroke, length, resample, steps_in }
 import ./ledger { Ledger, Light, Line, line_at_home }
-import ./losses { Litter, Loss }
+import ./losses { Litter, Loss, Surroundings }
 import ./meltwater
 import ./route { Terrain }
 import ./scenes { Stop }
@@ -179,13 +179,20 @@ fn scatter(
 ) -> List<Litter>? {
   claim every Sun.cast(caster, _, _) returned _ { identical(caster, sun) }
 
-  lines = visits.flat_map(visit => visit.trail + visit.shaded_route)
-  spirals = visits.flat_map(visit => visit.figure.spirals)
-  var litter = List<Litter>()
+  trails = visits.flat_map(visit => visit.trail + visit.shaded_route)
+  var around = Surroundings { sun, obstacles: copy covers, trails }, litter = List<Litter>()
   for loss in lost {
     path = legs[loss.missed_at - 1].flat_map(stretch => stretch.path)
-    taken = covers + litter.map(earlier => Convex.of(earlier.prop.bounds()))
-    litter.push(try losses.drop(loss, path, taken, lines, spirals, sun))
+    dropped = try match loss.item {
+      :carrot => losses.drop_carrot(loss.missed_at, path, around)
+      :hat => {
+        spirals = visits.flat_map(visit => visit.figure.spirals)
+        losses.drop_hat(loss.missed_at, path, around, spirals)
+      }
+    }
+
+    around.obstacles.push(Convex.of(dropped.prop.bounds()))
+    litter.push(dropped)
   }
 
   litter

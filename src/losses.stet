@@ -46,24 +46,60 @@ pub fn poses(stops: [Stop], losses: [Loss], edit rng: Rng) -> List<Pose> {
   poses
 }
 
-fn lying(loss: Loss, foot: Point, has_pigeon: Bool) -> Litter {
+fn lying(loss: Loss, foot: Point) -> Litter {
   var prop = Prop { foot }
   match loss.item {
     :carrot => snowman.add_carrot(edit prop, xy(-5, 1.7), -0.15)
     :hat => snowman.add_hat(edit prop, xy(0, 13), pi)
   }
 
-  spot = prop.bounds().center()
-  if has_pigeon { snowman.add_pigeon(edit prop, xy(-14, 0)) }
-  Litter { loss, spot, prop }
+  Litter { loss, spot: prop.bounds().center(), prop }
+}
+
+fn with_pigeon(take litter: Litter) -> Litter {
+  snowman.add_pigeon(edit litter.prop, xy(-14, 0))
+  litter
+}
+
+// What a dropped thing has to keep clear of. Only a hat has any `headroom` to avoid.
+pub data Surroundings {
+  sun: Sun,
+  obstacles: List<Convex> = [],
+  trails: List<Stroke> = [],
+  headroom: List<Convex> = [],
 }
 
 // Its shadow has to miss the trails too, or he would seem to have melted in the shade.
-fn has_room(litter: Litter, obstacles: [Convex], trails: [Stroke], sun: Sun) -> Bool {
+fn Surroundings.has_room(self, litter: Litter) -> Bool {
   room = litter.prop.bounds().grown(1.5)
-  not obstacles.any(obstacle => obstacle.bounds.touches(room))
-    and not trails.any(trail => trail.any(drip => room.has(drip)))
-    and convex.inside(trails, sun.shadows(litter.prop)).is_empty()
+  not @obstacles.any(obstacle => obstacle.bounds.touches(room))
+    and not @trails.any(trail => trail.any(drip => room.has(drip)))
+    and convex.inside(@trails, @sun.shadows(litter.prop)).is_empty()
+    and convex.inside(litter.prop.sketch.strokes, @headroom).is_empty()
+}
+
+// Lays something beside `route`, as near to its middle as there's room. Returns none if there's no
+// room anywhere along it.
+fn Surroundings.lay_beside(self, route: [Point], lying_at: fn(Point) -> Litter) -> Litter? {
+  course = resample(route, steps_in(length(route), 4))
+  middle = course[course.size / 2]
+  for point in course.sorted_by(point => distance(point, middle)) {
+    for offset in [xy(0, 10), xy(0, -6), xy(0, 17), xy(0, -12), xy(-12, 0), xy(28, 0)] {
+      litter = lying_at(point + offset)
+      if @has_room(litter) { return litter }
+    }
+  }
+
+  none
+}
+
+// The carrot attracts a pigeon, if there's a place where both fit.
+pub fn drop_carrot(missed_at: Int, route: [Point], around: Surroundings) -> Litter? {
+  claim every Sun.cast(caster, _, _) returned _ { identical(caster, around.sun) }
+
+  loss = Loss { item: :carrot, missed_at }
+  around.lay_beside(route, foot => with_pigeon(lying(loss, foot)))
+    else around.lay_beside(route, foot => lying(loss, foot))
 }
 
 // Returns where a hat would seem to be worn by this spiral: up to 20 mm above it, or very nearly.
@@ -72,35 +108,17 @@ fn headroom(spiral: Stroke) -> Convex {
   Convex.around(ball.corners + ball.moved(xy(0, -20)).corners).grown(2)
 }
 
-// Drops the item beside `route`, as near to its middle as there's room. Returns none if everywhere
-// is taken by an obstacle or a trail, or for a hat, is just above one of his spirals. A carrot
-// attracts a pigeon, if that fits too.
-pub fn drop(
-  loss: Loss,
+// The hat never lies just above one of his spirals.
+pub fn drop_hat(
+  missed_at: Int,
   route: [Point],
-  obstacles: [Convex],
-  trails: [Stroke],
+  around: Surroundings,
   spirals: [Stroke],
-  sun: Sun,
 ) -> Litter? {
-  claim every Sun.cast(caster, _, _) returned _ { identical(caster, sun) }
+  claim every Sun.cast(caster, _, _) returned _ { identical(caster, around.sun) }
 
-  seems_worn: List<Convex> = if loss.item is :hat { spirals.map(headroom) } else { [] }
-  course = resample(route, steps_in(length(route), 4))
-  middle = course[course.size / 2]
-  for has_pigeon in [loss.item is :carrot, false] {
-    for point in course.sorted_by(point => distance(point, middle)) {
-      for offset in [xy(0, 10), xy(0, -6), xy(0, 17), xy(0, -12), xy(-12, 0), xy(28, 0)] {
-        litter = lying(loss, point + offset, has_pigeon)
-        if has_room(litter, obstacles, trails, sun)
-            and convex.inside(litter.prop.sketch.strokes, seems_worn).is_empty() {
-          return litter
-        }
-      }
-    }
-  }
-
-  none
+  around_hat = Surroundings { ..around, headroom: spirals.map(headroom) }
+  around_hat.lay_beside(route, foot => lying(Loss { item: :hat, missed_at }, foot))
 }
 
 test "what's dropped is never worn again, and he never arrives bare-headed" (seed: Int) {
@@ -123,21 +141,22 @@ test "he keeps his hat on about four walks in five" {
   expect 750 < walks.count(lost => not lost.any(loss => loss.item is :hat)) < 850
 }
 
-const test_sun = Sun { reach: xy(0.5, 0.4) }
+const open_road = Surroundings { sun: Sun { reach: xy(0.5, 0.4) } }
+const short_leg = [xy(0, 0), xy(40, 0)]
 
 test "a carrot isn't dropped on the trail, or where there's no room" {
-  loss = Loss { item: :carrot, missed_at: 1 }
-  route = [xy(0, 0), xy(40, 0)]
   trail = resample([xy(-20, 9), xy(60, 9)], 80)
-  expect (drop(loss, route, [], [trail], [], test_sun) else panic("there's room")).spot.y < 0
+  litter = drop_carrot(1, short_leg, Surroundings { ..open_road, trails: [trail] })
+    else panic("there's room")
+  expect litter.spot.y < 0
 
   everywhere = Convex.around(geometry.ellipse(xy(20, 0), 90, 90))
-  expect drop(loss, route, [everywhere], [], [], test_sun) is none
+  expect drop_carrot(1, short_leg, Surroundings { ..open_road, obstacles: [everywhere] }) is none
 }
 
 test "nothing is dropped on top of something smaller, such as his head" {
-  loss = Loss { item: :carrot, missed_at: 1 }
   head = Convex.around(geometry.ellipse(xy(14, 6), 3, 3))
-  litter = drop(loss, [xy(0, 0), xy(40, 0)], [head], [], [], test_sun) else panic("there's room")
+  litter = drop_carrot(1, short_leg, Surroundings { ..open_road, obstacles: [head] })
+    else panic("there's room")
   expect not litter.prop.bounds().touches(head.bounds)
 }
