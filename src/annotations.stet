@@ -56,7 +56,7 @@ fn height_dimension(first: Visit, last: Visit) -> Dimension {
 fn survey(commute: Commute) -> Room {
   street = commute.street
   var room = Room(view)
-  room.avoid_shapes(street.shade(true) + street.shade(false), :ground)
+  room.avoid_shapes(street.shade(:gone) + street.shade(:parked), :ground)
   room.avoid(street.markings(), :ground)
   for prop in street.all_props() {
     room.avoid_shapes(prop.sketch.covers, :furniture)

@@ -8,7 +8,7 @@ import ./meltwater
 import ./route { Terrain }
 import ./scenes { Stop }
 import ./snowman { Figure, Pose }
-import ./street as streets { Street, view }
+import ./street as streets { Street, Van, view }
 import ./sun { Sun }
 
 // `rate` is the line that he loses for each millimetre of sun that he hurries through. What arrives
@@ -76,11 +76,19 @@ fn fixed_obstacles(street: Street) -> List<Convex> {
   street.all_props().flat_map(prop => prop.sketch.covers) + margins.list().map(Convex.of)
 }
 
+// Roughly the least and the most line that he'll have lost by a stop. He sets off whole, and has
+// seldom lost over 600 mm by the van. His scribble across the road brings that to about 1400, and
+// he arrives having lost about 1750. They're only estimates, but changing one moves his routes.
+table likely_melts(van: Van) -> [Line; 2] {
+  :parked => [0, 600]
+  :gone   => [1400, 1750]
+}
+
 // His size depends on the route, so the route goes round him at a large size and at a small one.
 fn room_for_figures(street: Street, poses: [Pose]) -> List<Convex> {
   var covers = List<Convex>()
   for at, pose in poses {
-    for melt in if at > street.van_stop() { [1400, 1750] } else { [0, 600] } {
+    for melt in likely_melts(street.van_at(at)) {
       covers.extend(snowman.draw(Ledger.at_home().after([:sun(melt)]), pose).prop.sketch.covers)
     }
   }
@@ -98,19 +106,19 @@ fn exposure(path: Stroke, shade: [Convex], weather: Weather) -> Stretch {
   Stretch { path, light: :sun(melt) }
 }
 
+// Returns the legs in order. Surveying is slow, so it's done once for each of the van's two places.
 fn find_legs(street: Street, poses: [Pose], weather: Weather) -> List<Leg> {
   claim every Sun.cast(caster, _, _) returned _ { identical(caster, street.sun) }
 
   obstacles = fixed_obstacles(street) + room_for_figures(street, poses)
   var legs = List<Leg>()
-  for (has_van_left, first, last) in [
-    (false, 0, street.van_stop()),
-    (true, street.van_stop(), poses.size - 1),
-  ] {
-    shade = street.shade(has_van_left)
+  for van in Van.all {
+    shade = street.shade(van)
     terrain = Terrain.survey(view, shade, obstacles)
-    for at in first..last {
-      (from, to) = (street.stops[at], street.stops[at + 1])
+    for at in 1..street.stops.size {
+      if street.van_at(at) != van { continue }
+
+      (from, to) = (street.stops[at - 1], street.stops[at])
       path = terrain.path([from.feet] + from.exit, to.approach + [to.feet])
       legs.push(convex.split(path, shade).map(piece => exposure(piece.stroke, shade, weather)))
     }
@@ -246,11 +254,15 @@ fn attempt(edit rng: Rng, weather: Weather) -> Commute? {
   covers = fixed_obstacles(street) + visits.flat_map(visit => visit.figure.prop.sketch.covers)
 
   // The departing van's shadow is hatched on the same sheet, so he keeps out of it all along.
-  after_van = covers + street.shade(true)
+  after_van = covers + street.shade(:gone)
   before_van = after_van + street.sun.shadows(street.parked_van)
-  for at, leg in legs {
-    obstacles = if at < street.van_stop() { before_van[..] } else { after_van[..] }
-    if not lay_trail(edit visits[at + 1], leg, obstacles, edit rng) { return none }
+  for at in 1..visits.size {
+    obstacles = match street.van_at(at) {
+      :parked => before_van[..]
+      :gone => after_van[..]
+    }
+
+    if not lay_trail(edit visits[at], legs[at - 1], obstacles, edit rng) { return none }
   }
 
   litter = try scatter(lost, legs, visits, covers, street.sun)

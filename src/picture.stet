@@ -46,13 +46,13 @@ pub fn visible_signs(commute: Commute) -> List<Rect> {
 
 fn ground(commute: Commute) -> List<Layer> {
   (street, sun) = (commute.street, commute.street.sun)
-  shade = street.shade(true)
+  shade = street.shade(:gone)
   lost_shade = sun.shadows(street.parked_van)
 
   // He has a shadow of his own only when he's in the sun. It's no shelter, so it's hatched lightly.
   var own_shadows = commute.litter.flat_map(item => sun.shadows(item.prop))
   for at, visit in commute.visits {
-    is_sheltered = street.shade(at > street.van_stop()).any(shadow => shadow.has(visit.stop.feet))
+    is_sheltered = street.shade(street.van_at(at)).any(shadow => shadow.has(visit.stop.feet))
     if not is_sheltered { own_shadows.extend(sun.shadows(visit.figure.prop)) }
   }
 

@@ -108,12 +108,25 @@ pub fn Street.van_stop(self) -> Int {
   @stops.find_where(stop => stop.episode is :van) else panic("every street has a van")
 }
 
-// The shadows that shelter him, which depend on whether the van has driven off yet.
-pub fn Street.shade(self, has_van_left: Bool) -> List<Convex> {
+// The cases are in the order in which they happen.
+pub type Van = parked | gone
+
+// Returns where the van is while he's at this stop, and on his way there. It drives off as he
+// leaves its own stop, so a leg goes by the stop at which it ends.
+pub fn Street.van_at(self, stop: Int) -> Van {
+  if stop <= @van_stop() { :parked } else { :gone }
+}
+
+// The shadows that shelter him.
+pub fn Street.shade(self, van: Van) -> List<Convex> {
   claim every Sun.cast(caster, _, _) returned _ { identical(caster, @sun) }
 
-  van = if has_van_left { @leaving_van } else { @parked_van }
-  @scenery.flat_map(prop => @sun.shadows(prop)) + @sun.shadows(van)
+  drawn_van = match van {
+    :parked => @parked_van
+    :gone => @leaving_van
+  }
+
+  @scenery.flat_map(prop => @sun.shadows(prop)) + @sun.shadows(drawn_van)
 }
 
 // A point on the crossing that runs from his door to the office.
