@@ -25,7 +25,9 @@ Options is cli.Cli {
   shortest as "--shortest MM"
 }
 
-// A path with data in it would be shown as ./walk-1.svg, and wouldn't follow a link as --out does.
+// The numbers of `a4`'s four pieces, which is the most that any size has. They're written out
+// because Stet doesn't trust a computed number in a path. It would print walk-1.svg as
+// ./walk-1.svg, and wouldn't follow a link of that name to another folder, as --out does.
 const piece_numbers: [Literal; 4] = ["1", "2", "3", "4"]
 
 fn piece_paths(out: system.Setting) -> List<Path> {
@@ -62,20 +64,20 @@ fn save_pieces(cut: [Piece], paths: [Path]) -> u8 {
   claim every path in paths { io.save(path) called or warn_if_left_over(path) called }
   claim before warn_if_left_over(_) { Console.print never called }
 
-  var saved = 0, tried = 0, exit_code: u8 = 0
+  var failed_at: Int? = none
   for at, piece in cut {
-    tried += 1
     io.save(paths[at], plot.document(piece)) catch e {
-      exit_code = io.report(1, "snowman: {e}")
+      Log.line("snowman: {e}")
+      failed_at = at
       break
     }
-
-    saved += 1
   }
 
-  for path in paths[tried..] { warn_if_left_over(path) }
-  for at, piece in cut[..saved] { list_piece(piece, paths[at]) }
-  exit_code
+  // The piece that failed has been named already, so it's neither listed nor a leftover.
+  first_untried = if failed_at is some(at) { at + 1 } else { cut.size }
+  for path in paths[first_untried..] { warn_if_left_over(path) }
+  for at in 0..(failed_at else cut.size) { list_piece(cut[at], paths[at]) }
+  if failed_at is none { 0 } else { 1 }
 }
 
 fn draw(seed: Int, options: Options) -> List<svg.Layer> {

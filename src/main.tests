@@ -251,6 +251,10 @@ test "every piece is saved though standard output has closed" with scenarios {
   })
 }
 
+test "there's a number for each piece of the size that has most, and no more" {
+  expect pieces.PaperSize.all.map(size => pieces.cut_up([], size).size).max() == piece_numbers.size
+}
+
 // Plots a blank sheet, which is quick enough to do hundreds of times.
 fn plot_blank_sheet() -> u8 {
   options = cli.read<Options>("snowman") catch e { return cli.report(e) }
