@@ -120,7 +120,7 @@ fn find_legs(street: Street, poses: [Pose], weather: Weather) -> List<Leg> {
 
       (from, to) = (street.stops[at - 1], street.stops[at])
       path = terrain.path([from.feet] + from.exit, to.approach + [to.feet])
-      legs.push(convex.split(path, shade).map(piece => exposure(piece.stroke, shade, weather)))
+      legs.push(convex.split(path, shade).map(part => exposure(part.stroke, shade, weather)))
     }
   }
 

@@ -108,41 +108,41 @@ pub fn spans_inside(a: Point, b: Point, shapes: [Convex]) -> List<Span> {
   merged
 }
 
-// A piece of a stroke that's all inside some shapes, or all outside them.
-pub data Piece { stroke: Stroke, is_inside: Bool }
+// A part of a stroke that's all inside some shapes, or all outside them.
+pub data Section { stroke: Stroke, is_inside: Bool }
 
-fn extend(edit pieces: List<Piece>, from: Point, to: Point, is_inside: Bool) {
+fn extend(edit sections: List<Section>, from: Point, to: Point, is_inside: Bool) {
   if distance(from, to) < 1e-4 { return }
-  if edit pieces.last() is some(last) and last.is_inside == is_inside {
+  if edit sections.last() is some(last) and last.is_inside == is_inside {
     last.stroke.push(to)
   } else {
-    pieces.push(Piece { stroke: line(from, to), is_inside })
+    sections.push(Section { stroke: line(from, to), is_inside })
   }
 }
 
 // Cuts the stroke wherever it enters or leaves the area that the shapes cover.
-pub fn split(stroke: [Point], shapes: [Convex]) -> List<Piece> {
-  var pieces = List<Piece>()
+pub fn split(stroke: [Point], shapes: [Convex]) -> List<Section> {
+  var sections = List<Section>()
   for i in 1..stroke.size {
     (a, b) = (stroke[i - 1], stroke[i])
     var reached = a
     for span in spans_inside(a, b, shapes) {
-      extend(edit pieces, reached, a.mix(b, span.from), false)
+      extend(edit sections, reached, a.mix(b, span.from), false)
       reached = a.mix(b, span.to)
-      extend(edit pieces, a.mix(b, span.from), reached, true)
+      extend(edit sections, a.mix(b, span.from), reached, true)
     }
 
-    extend(edit pieces, reached, b, false)
+    extend(edit sections, reached, b, false)
   }
 
-  pieces
+  sections
 }
 
 fn clip(strokes: [Stroke], shapes: [Convex], keeps_inside: Bool) -> List<Stroke> {
   strokes.flat_map(stroke => {
     split(stroke, shapes)
-      .filter(piece => piece.is_inside == keeps_inside)
-      .map(piece => piece.stroke)
+      .filter(section => section.is_inside == keeps_inside)
+      .map(section => section.stroke)
   })
 }
 

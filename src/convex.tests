@@ -10,8 +10,8 @@ test "a hull leaves out the points inside it and along its edges" {
 }
 
 test "shapes that meet along an edge hide a line with no gap" {
-  pieces = split(line(xy(-5, 5), xy(25, 5)), [square(10, 0), square(0, 0)])
-  expect pieces.map(piece => (length(piece.stroke).round(), piece.is_inside))
+  sections = split(line(xy(-5, 5), xy(25, 5)), [square(10, 0), square(0, 0)])
+  expect sections.map(section => (length(section.stroke).round(), section.is_inside))
     == [(5.0, false), (20.0, true), (5.0, false)]
 }
 
@@ -32,13 +32,13 @@ test "splitting keeps all of a stroke, and puts each part on the right side" (
   corners: List<(Place, Place)>,
 ) {
   stroke = points.map(((x, y)) => xy(F64(x), F64(y)))
-  pieces = split(stroke, corners.map(((x, y)) => square(F64(x), F64(y))))
-  expect pieces.sum(piece => length(piece.stroke)).is_near(length(stroke), 1e-2)
+  sections = split(stroke, corners.map(((x, y)) => square(F64(x), F64(y))))
+  expect sections.sum(section => length(section.stroke)).is_near(length(stroke), 1e-2)
 
-  for piece in pieces {
-    point = piece.stroke[0].mix(piece.stroke[1], 0.618)
+  for section in sections {
+    point = section.stroke[0].mix(section.stroke[1], 0.618)
     depths = corners.map(((x, y)) => 5 - (point - xy(F64(x + 5), F64(y + 5))).max_abs_component())
-    expect if piece.is_inside {
+    expect if section.is_inside {
       depths.any(depth => depth > -1e-3)
     } else {
       depths.all(depth => depth < 1e-3)

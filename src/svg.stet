@@ -27,17 +27,19 @@ fn group(layer: Layer) -> Html {
   "<g id=\"{layer.name}\" stroke-width=\"{layer.pen.width}\">\n{paths}</g>\n"
 }
 
-pub fn document(layers: [Layer]) -> Text uses nothing {
-  groups = layers.map(group)
-  page: Html = """
-    <svg xmlns="http://www.w3.org/2000/svg" width="{paper.right}mm" height="{paper.bottom}mm"
-     viewBox="0 0 {paper.right} {paper.bottom}" style="background-color:#123f82"
+// Returns a whole file of white strokes on blue. It's plain text because Html has no way to add
+// attributes to a tag. `namespaces` is whole lines, each with its newline.
+fn file(page: Rect, namespaces: Literal, groups: [Html]) -> Text {
+  """
+    <svg xmlns="http://www.w3.org/2000/svg" width="{page.right}mm" height="{page.bottom}mm"
+    {namespaces} viewBox="0 0 {page.right} {page.bottom}" style="background-color:#123f82"
      fill="none" stroke="#fff" stroke-linecap="round" stroke-linejoin="round">
-    {groups}</svg>
+    {groups.map(group => group.text()).join("")}</svg>
 
     """
-  page.text()
 }
+
+pub fn document(layers: [Layer]) -> Text uses nothing { file(paper, "", layers.map(group)) }
 
 // `groups` returns what a pen draws, in order. Plotting programs pick an Inkscape layer by the
 // number that its label begins with.
@@ -52,15 +54,7 @@ pub fn document_by_pen(page: Rect, groups: fn(Pen) -> List<Layer>) -> Text {
       """)
   }
 
-  file: Html = """
-    <svg xmlns="http://www.w3.org/2000/svg" width="{page.right}mm" height="{page.bottom}mm"
-     xmlns:inkscape="http://www.inkscape.org/namespaces/inkscape"
-     viewBox="0 0 {page.right} {page.bottom}" style="background-color:#123f82"
-     fill="none" stroke="#fff" stroke-linecap="round" stroke-linejoin="round">
-    {layers}</svg>
-
-    """
-  file.text()
+  file(page, " xmlns:inkscape=\"http://www.inkscape.org/namespaces/inkscape\"\n", layers)
 }
 
 test "a layer becomes a group of paths" {
