@@ -1,11 +1,11 @@
 // These tests read finished sheets, and check what's lettered against what's drawn.
 import ./geometry { Rect, length, xy }
+import ./measures { border, expect_line_is_kept, ink_by_stop, is_body_or_trail, trail_so_far }
 import ./props { Prop }
 import ./sheets { Sheet }
 import ./signs { expect_unspoiled_signs }
 import ./street
 
-const border = Rect { left: 10, top: 10, right: 584, bottom: 410 }
 const schedule_right = 310.0
 
 // Returns a row of the schedule, having checked that each entry is under its stop's number.
@@ -25,17 +25,16 @@ fn expect_schedule_to_match_the_ink(sheet: Sheet) {
   (heads, middles) = (schedule_row(sheet, "HEAD"), schedule_row(sheet, "MIDDLE"))
   (bases, trails) = (schedule_row(sheet, "BASE"), schedule_row(sheet, "TRAIL"))
   totals = schedule_row(sheet, "TOTAL")
-  var trail = 0.0
+  inks = ink_by_stop(sheet.layers)
+  expect_line_is_kept(inks, 0.01)
   for at, visit in sheet.walk.visits {
     stop = at + 1
     expect stops[at] == "{stop}" and places[at] == visit.stop.episode.title
 
-    if stop > 1 { trail += sheet.ink("trail-{stop}") }
     below_head: List<Text> = [bases[at], middles[at]]
     expect below_head.filter(entry => entry != "0") + [heads[at]]
       == sheet.spirals(stop).map(spiral => length(spiral).to_fixed(0))
-    expect trails[at] == trail.to_fixed(0)
-    expect totals[at] == "2000" and (sheet.ink("body-{stop}") + trail).is_near(2000, 0.01)
+    expect trails[at] == trail_so_far(inks, at).to_fixed(0) and totals[at] == "2000"
   }
 }
 
@@ -64,10 +63,8 @@ fn expect_true_title_block(sheet: Sheet, seed: Int, weather: Weather) {
 
 fn expect_his_line_unlettered(sheet: Sheet) {
   boxes = sheet.page.lines.map(line => line.box).filter(box => box.touches(street.view))
-  for layer in sheet.layers {
-    if layer.name.starts_with("body-") or layer.name.starts_with("trail-") {
-      expect convex.inside(layer.strokes, boxes.map(convex.Convex.of)) == []
-    }
+  for layer in sheet.layers.filter(is_body_or_trail) {
+    expect convex.inside(layer.strokes, boxes.map(convex.Convex.of)) == []
   }
 }
 

@@ -1,15 +1,17 @@
 import ./daylight { is_shaded }
 import ./geometry { Point, distance, line, xy }
+import ./measures { StopInk, expect_line_is_kept, ink, things_in, trail_so_far }
 import ./snowman { Stance }
 
-fn ink(strokes: [Stroke]) -> F64 { strokes.sum(stroke => length(stroke)) }
+fn expect_ink_to_match_the_ledger(commute: Commute) {
+  stops = commute.visits.map(visit => StopInk {
+    body: ink(visit.figure.spirals),
+    trail: ink(visit.trail),
+  })
 
-fn expect_line_is_kept(commute: Commute) {
-  var trail = 0.0
-  for visit in commute.visits {
-    trail += ink(visit.trail)
-    expect (ink(visit.figure.spirals) + trail).is_near(2000, 0.01)
-    expect trail.is_near(F64(visit.ledger.trail), 0.01)
+  expect_line_is_kept(stops, 0.01)
+  for at, visit in commute.visits {
+    expect trail_so_far(stops, at).is_near(F64(visit.ledger.trail), 0.01)
   }
 }
 
@@ -59,10 +61,7 @@ fn expect_unbroken_route(commute: Commute) {
 }
 
 fn expect_trail_in_plain_view(commute: Commute) {
-  things = commute.street.all_props()
-    + commute.litter.map(item => item.prop)
-    + commute.visits.map(visit => visit.figure.prop)
-  covers = things.flat_map(prop => prop.sketch.covers)
+  covers = things_in(commute).flat_map(prop => prop.sketch.covers)
   for stroke in commute.visits.flat_map(visit => visit.trail) {
     expect stroke.all(point => view.has(point) and not covers.any(cover => cover.has(point)))
   }
@@ -95,7 +94,7 @@ fn expect_disaster(commute: Commute) {
 test "every walk keeps the rules" (seed: Int, weather: Weather) {
   set_time_limit(120s)
   commute = plan(seed, weather)
-  expect_line_is_kept(commute)
+  expect_ink_to_match_the_ledger(commute)
   expect_melting_only_in_sun(commute)
   expect_van_to_let_him_down(commute)
   expect_unbroken_route(commute)

@@ -1,4 +1,5 @@
 import ./geometry { length }
+import ./measures { ink }
 
 fn square(left: F64, top: F64) -> Convex {
   Convex.of(Rect { left, top, right: left + 10, bottom: top + 10 })
@@ -33,7 +34,7 @@ test "splitting keeps all of a stroke, and puts each part on the right side" (
 ) {
   stroke = points.map(((x, y)) => xy(F64(x), F64(y)))
   sections = split(stroke, corners.map(((x, y)) => square(F64(x), F64(y))))
-  expect sections.sum(section => length(section.stroke)).is_near(length(stroke), 1e-2)
+  expect ink(sections.map(section => section.stroke)).is_near(length(stroke), 1e-2)
 
   for section in sections {
     point = section.stroke[0].mix(section.stroke[1], 0.618)

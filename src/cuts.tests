@@ -1,4 +1,5 @@
 import ./geometry { xy }
+import ./measures { ink }
 
 fn halves(cut: Cut, stroke: Stroke) -> (List<Stroke>, List<Stroke>) {
   (cut.keep(:before, [stroke]), cut.keep(:beyond, [stroke]))
@@ -50,5 +51,5 @@ test "each half keeps to its side, and together they're as long as the stroke" (
   (left, right) = halves(:at_x(2), stroke)
   expect left.all(half => half.all(point => point.x <= 2))
   expect right.all(half => half.all(point => point.x >= 2) and half.any(point => point.x > 2))
-  expect (left + right).sum(half => length(half)).is_near(length(stroke), 1e-5)
+  expect ink(left + right).is_near(length(stroke), 1e-5)
 }

@@ -5,6 +5,7 @@ import ./commute { Weather }
 import ./daylight { is_shaded }
 import ./geometry { Point, Rect, distance, heading, length, resample, steps_in, xy }
 import ./ledger { Ledger }
+import ./measures { things_in }
 import ./props { Prop }
 import ./scenes { Episode, Signs }
 import ./sheets { Sheet }
@@ -88,13 +89,6 @@ fn Ink.is_near(self, point: Point, radius: F64) -> Bool {
 // What may be drawn in place of hatching: whatever stands in front of it, and the annotations.
 data Foreground { shapes: List<Convex>, thin_lines: Ink }
 
-fn things_on(sheet: Sheet) -> List<Prop> {
-  walk = sheet.walk
-  walk.street.all_props()
-    + walk.visits.map(visit => visit.figure.prop)
-    + walk.litter.map(item => item.prop)
-}
-
 fn Foreground.new(sheet: Sheet) -> Foreground {
   // A callout's blank is as wide as its widest row, and takes in its balloon.
   wording =
@@ -105,7 +99,7 @@ fn Foreground.new(sheet: Sheet) -> Foreground {
   })
 
   Foreground {
-    shapes: things_on(sheet).flat_map(thing => thing.sketch.covers) + blanks,
+    shapes: things_in(sheet.walk).flat_map(thing => thing.sketch.covers) + blanks,
     thin_lines: Ink(sheet.strokes("dimensions")),
   }
 }
@@ -241,7 +235,7 @@ test "everything in the street is drawn, and so is his way through the shade" (
   sheet = Sheet(seed, weather)
   foreground = Foreground(sheet)
   outlines = Ink(sheet.strokes("furniture"))
-  for thing in things_on(sheet) {
+  for thing in things_in(sheet.walk) {
     others = foreground.shapes.filter(shape => not thing.sketch.covers.has(shape))
     for stroke in thing.sketch.strokes {
       expect outlines.is_near(stroke[0], 0.01) or convex.clearance(stroke[0], others, 2.5) < 2.5

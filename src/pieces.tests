@@ -1,8 +1,7 @@
 import ./blueprint
 import ./commute { Weather }
 import ./geometry { closed }
-
-const border = Rect { left: 10, top: 10, right: 584, bottom: 410 }
+import ./measures { border, expect_line_is_kept, ink, ink_by_stop, is_body_or_trail, strokes_of }
 
 fn framed(size: PaperSize) -> List<Piece> {
   cut_up([Layer { name: "border", pen: :bold, strokes: [closed(border.corners())] }], size)
@@ -50,15 +49,12 @@ test "a pen's ink leaves out the trim marks" {
   }
 }
 
-fn group_ink(layers: [Layer], name: Str) -> F64 {
-  layers.filter(layer => layer.name == name).sum(layer => layer.strokes.sum(it => length(it)))
-}
+fn group_ink(layers: [Layer], name: Str) -> F64 { ink(strokes_of(layers, name)) }
 
 // Checks which bodies and trails are on more than one piece, and how much of them is on each.
 fn expect_divided(pieces: [Piece], expected: [(Str, List<F64>)]) {
-  divided = pieces[0].layers
+  divided = pieces[0].layers.filter(is_body_or_trail)
     .map(layer => layer.name)
-    .filter(name => name.starts_with("body-") or name.starts_with("trail-"))
     .filter(name => pieces.count(piece => group_ink(piece.layers, name) > 0) > 1)
   expect divided == expected.map(group => "{group.0}")
   for (name, lengths) in expected {
@@ -96,11 +92,14 @@ test "the pieces have all of the sheet's ink, and 2000 mm of him at every stop" 
   set_time_limit(120s)
   sheet = blueprint.draw(seed, weather)
   pieces = cut_up(sheet, size)
-  var trail = 0.0
-  for layer in sheet {
-    ink = pieces.sum(piece => group_ink(piece.layers, layer.name))
-    expect ink.is_near(layer.strokes.sum(stroke => length(stroke.map(svg.as_written))), 0.01)
-    if layer.name.starts_with("trail-") { trail += ink }
-    if layer.name.starts_with("body-") { expect (ink + trail).is_near(2000, 0.2) }
+  gathered = sheet.map(layer => {
+    Layer { ..layer, strokes: pieces.flat_map(piece => strokes_of(piece.layers, layer.name)) }
+  })
+
+  for at, layer in sheet {
+    written = layer.strokes.map(stroke => stroke.map(svg.as_written))
+    expect ink(gathered[at].strokes).is_near(ink(written), 0.01)
   }
+
+  expect_line_is_kept(ink_by_stop(gathered), 0.2)
 }

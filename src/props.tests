@@ -1,18 +1,16 @@
-import ./geometry { length }
-
-fn Prop.ink(self) -> F64 { @sketch.strokes.sum(stroke => length(stroke)) }
+import ./measures { ink }
 
 test "a box shows nine of its twelve edges, each drawn once" {
   var prop = Prop { foot: xy(50, 50), facing: each(1.0, -1.0) }
   prop.box("0,0 20,10", 8)
-  expect prop.ink().is_near(3 * (20 + 10 + 8 * backward.length()), 1e-3)
+  expect ink(prop.sketch.strokes).is_near(3 * (20 + 10 + 8 * backward.length()), 1e-3)
 }
 
 test "a later part hides an earlier one" {
   var prop = Prop { foot: xy(50, 50) }
   prop.box("2,2 4,4")
   prop.box("0,0 10,10")
-  expect prop.ink() == 40
+  expect ink(prop.sketch.strokes) == 40
   expect prop.solids.size == 2
 }
 

@@ -1,3 +1,5 @@
+import ./measures { ink }
+
 const yard = Rect { left: 0, top: 0, right: 200, bottom: 100 }
 
 fn patch(left: F64, top: F64, right: F64, bottom: F64) -> Convex {
@@ -16,7 +18,7 @@ test "with nothing in the way, he goes straight there" {
 
 test "he goes out of his way for shade" {
   shadow = patch(30, 66, 170, 80)
-  expect convex.inside([crossing([shadow], [])], [shadow]).sum(part => length(part)) > 110
+  expect ink(convex.inside([crossing([shadow], [])], [shadow])) > 110
 }
 
 test "he goes round an obstacle, even one that stands in the shade" {

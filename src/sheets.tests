@@ -1,17 +1,13 @@
 // A finished sheet, with ways for a test to measure it.
 import ./blueprint
 import ./commute { Commute, Weather }
-import ./geometry { Point, Stroke, length }
+import ./geometry { Point, Stroke }
+import ./measures { ink, strokes_of }
 import ./reader { Page }
 import ./svg { Layer }
 
 // `page` is what the lettering says, and `walk` is what the sheet is meant to show.
 pub data Sheet { layers: List<Layer>, page: Page, walk: Commute }
-
-fn strokes_of(layers: [Layer], name: Str) -> List<Stroke> {
-  [layer] = layers.filter(layer => layer.name == name) else panic("there's one {name}")
-  layer.strokes
-}
 
 pub fn Sheet.showing(take layers: List<Layer>, take walk: Commute) -> Sheet {
   page = reader.read_page(strokes_of(layers, "lettering"))
@@ -24,7 +20,7 @@ pub fn Sheet.new(seed: Int, weather: Weather) -> Sheet {
 
 pub fn Sheet.strokes(self, name: Str) -> List<Stroke> { strokes_of(@layers, name) }
 
-pub fn Sheet.ink(self, name: Str) -> F64 { @strokes(name).sum(stroke => length(stroke)) }
+pub fn Sheet.ink(self, name: Str) -> F64 { ink(@strokes(name)) }
 
 pub fn Sheet.says(self, words: Str) -> Bool { @page.lines.any(line => line.text.contains(words)) }
 

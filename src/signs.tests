@@ -1,7 +1,8 @@
 // These tests read the signs off the furniture, and check that no annotation has spoiled one.
 import ./arrows { expect_annotations, find_arrows }
 import ./convex { Convex }
-import ./geometry { Rect, Stroke, distance, length, line }
+import ./geometry { Rect, Stroke, distance, line }
+import ./measures { ink, strokes_of }
 import ./picture
 import ./reader
 import ./sheets { Sheet }
@@ -46,7 +47,7 @@ fn find_leaders(sheet: Sheet) -> List<Stroke> {
 }
 
 pub fn expect_unspoiled_signs(sheet: Sheet) {
-  unannotated = picture.draw(sheet.walk, [], []).filter(layer => layer.name == "furniture")[0]
+  unannotated = strokes_of(picture.draw(sheet.walk, [], []), "furniture")
   (signs, leaders) = (find_signs(sheet), find_leaders(sheet))
 
   // The house and the office have a line each, and the van has two.
@@ -55,11 +56,8 @@ pub fn expect_unspoiled_signs(sheet: Sheet) {
   var rubbed_out = List<Text>(), struck_through = List<Text>()
   for sign in signs {
     box = [Convex.of(sign.box.grown(0.01))]
-    ink = convex.inside(sheet.strokes("furniture"), box).sum(stroke => length(stroke))
-    if not ink.is_near(
-      convex.inside(unannotated.strokes, box).sum(stroke => length(stroke)),
-      1e-6,
-    ) {
+    remaining = ink(convex.inside(sheet.strokes("furniture"), box))
+    if not remaining.is_near(ink(convex.inside(unannotated, box)), 1e-6) {
       rubbed_out.push(sign.text)
     }
 

@@ -1,5 +1,6 @@
 import ./commute { Weather }
 import ./geometry { Stroke, closed, line, xy }
+import ./measures { expect_line_is_kept, ink_by_stop }
 import ./sheets { Sheet }
 
 fn dash(size: F64) -> Stroke { line(xy(20, 20), xy(20 + size, 20)) }
@@ -54,12 +55,7 @@ test "what stays keeps its order, and an emptied group keeps its place" {
 }
 
 fn expect_all_of_his_line(full: Sheet, shortest: Shortest) {
-  sheet = Sheet { ..full, layers: leave_out(full.layers, shortest) }
-  var trail = 0.0
-  for stop in 1..=sheet.stop_count() {
-    if stop > 1 { trail += sheet.ink("trail-{stop}") }
-    expect (sheet.ink("body-{stop}") + trail).is_near(2000, 0.01)
-  }
+  expect_line_is_kept(ink_by_stop(leave_out(full.layers, shortest)), 0.01)
 }
 
 test "a ball that has melted to a speck is still drawn" {

@@ -1,4 +1,4 @@
-import ./geometry { length }
+import ./measures { ink }
 
 type Tenths = Int where -9 <= it <= 9
 type Offset = Int where -40 <= it <= 40
@@ -42,7 +42,7 @@ test "the ground is in shadow just where a solid is between it and the sun" (
 test "two shadows in one place are hatched once" {
   sun = Sun { reach: xy(0.6, 0.45) }
   patch = Convex.of(Rect { left: 0, top: 0, right: 60, bottom: 40 })
-  expect sun.hatch([patch, patch], 2).sum(stroke => length(stroke)).is_near(60 * 40 / 2, 5)
+  expect ink(sun.hatch([patch, patch], 2)).is_near(60 * 40 / 2, 5)
 }
 
 test "a sun at the top left of the page is in the south-east" {
