@@ -1,16 +1,14 @@
 #!/usr/bin/env python3
 """Checks the rules on finished SVG files, with nothing but a ruler.
 
-Takes the number of seeds to try, which defaults to a few, and the first of them, which defaults to
-0. Runs the program in $PROGRAM.
+common.py says how to run it.
 """
 import math
-import os
 import re
-import subprocess
-import sys
 from collections import defaultdict
 from xml.etree import ElementTree
+
+from common import check_line_is_kept, count_stops, requested_seeds, run, walk
 
 SVG = "{http://www.w3.org/2000/svg}"
 NUMBER = r"-?\d+(?:\.\d+)?"
@@ -45,22 +43,6 @@ def segments(strokes):
 
 def ink(strokes):
     return sum(math.dist(a, b) for a, b in segments(strokes))
-
-
-def count_stops(layers):
-    return sum(name.startswith("body-") for name in layers)
-
-
-def check_line_is_kept(layers):
-    stops = count_stops(layers)
-    assert stops >= 9 and len(layers["body-1"]) == 3
-    at_home, trail = ink(layers["body-1"]), 0
-    assert abs(at_home - 2000) < 0.2
-    for stop in range(2, stops + 1):
-        trail += ink(layers[f"trail-{stop}"])
-        body = ink(layers[f"body-{stop}"])
-        assert abs(body + trail - at_home) < 0.2, f"stop {stop} has {body} + {trail}"
-        assert body > 20, "nothing arrives"
 
 
 def offset(point, a, b):
@@ -123,18 +105,15 @@ def check_van_shelters_him_until_it_leaves(layers):
 
 
 def main():
-    count = int(sys.argv[1]) if len(sys.argv) > 1 else 6
-    first = int(sys.argv[2]) if len(sys.argv) > 2 else 0
-    for seed in [-(2**63), 2**63 - 1, *range(first, first + count)]:
-        weather = ["brisk", "mild", "scorching"][seed % 3]
-        command = [os.environ["PROGRAM"], f"--seed={seed}", f"--weather={weather}"]
+    for options in map(walk, [-(2**63), 2**63 - 1, *requested_seeds(6)]):
         try:
-            layers = read_layers(subprocess.run(command, check=True, stdout=subprocess.PIPE).stdout)
-            check_line_is_kept(layers)
+            layers = read_layers(run(*options))
+            assert len(layers["body-1"]) == 3
+            check_line_is_kept(count_stops(layers), lambda name: ink(layers[name]))
             check_trail_is_in_the_sun(layers)
             check_van_shelters_him_until_it_leaves(layers)
         except AssertionError:
-            print("in the drawing from", *command[1:])
+            print("in the drawing from", *options)
             raise
 
 

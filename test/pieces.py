@@ -1,18 +1,17 @@
 #!/usr/bin/env python3
 """Puts the pieces of --plot back together, and compares them with the plain sheet.
 
-Takes the number of seeds to try at each size, which defaults to a few, and the first of them, which
-defaults to 0. Runs the program in $PROGRAM.
+It tries each seed at every size. common.py says how to run it.
 """
 import itertools
 import math
 import os
 import re
-import subprocess
-import sys
 import tempfile
 from collections import defaultdict, namedtuple
 from xml.etree import ElementTree
+
+from common import check_line_is_kept, count_stops, requested_seeds, run, walk
 
 SVG = "{http://www.w3.org/2000/svg}"
 INKSCAPE = "{http://www.inkscape.org/namespaces/inkscape}"
@@ -38,11 +37,6 @@ SHARES = {
 
 # `group` is none unless the stroke is part of a body, a trail or the trim marks.
 Stroke = namedtuple("Stroke", "pen group points")
-
-
-def run(*options):
-    command = [os.environ["PROGRAM"], *options]
-    return subprocess.run(command, check=True, stdout=subprocess.PIPE, text=True).stdout
 
 
 def read_group(group):
@@ -195,41 +189,33 @@ def check_same_strokes(joined, sheet, size):
     assert not lost, f"{lost[0]} is on no piece"
 
 
-def check_line_is_kept(joined):
-    stops = len({it.group for it in joined if it.group and it.group.startswith("body-")})
-    assert stops >= 9
-    trail = 0
-    for stop in range(1, stops + 1):
-        trail += ink(it for it in joined if it.group == f"trail-{stop}")
-        body = ink(it for it in joined if it.group == f"body-{stop}")
-        assert abs(body + trail - 2000) < 0.2, f"stop {stop} has {body} + {trail}"
+def check_he_adds_up(joined):
+    stops = count_stops({it.group for it in joined if it.group})
+    check_line_is_kept(stops, lambda name: ink(it for it in joined if it.group == name))
 
 
 def main():
-    count = int(sys.argv[1]) if len(sys.argv) > 1 else 2
-    first = int(sys.argv[2]) if len(sys.argv) > 2 else 0
-    walks = [(526, "mild"), (9, "brisk"), (222, "scorching"), (5, "mild")]
-    walks.append((250134, "brisk"))  # A stroke passes within 0.0001 mm of where the cuts meet.
-    walks += [(n, ["brisk", "mild", "scorching"][n % 3]) for n in range(first, first + count)]
-    commands = [[f"--seed={seed}", f"--weather={weather}"] for seed, weather in walks]
+    commands = [walk(526, "mild"), walk(9, "brisk"), walk(222, "scorching"), walk(5, "mild")]
+    commands.append(walk(250134, "brisk"))  # A stroke passes within 0.0001 mm of where cuts meet.
+    commands += map(walk, requested_seeds(2))
 
     # Every other walk is tried with --shortest as well, and so is one that has spirals of 1 mm.
     settings = itertools.cycle(["0.5", "1", "1.5", "2"])
     commands += [[*options, f"--shortest={next(settings)}"] for options in commands[::2]]
-    commands.append(["--seed=332", "--weather=scorching", "--shortest=2"])
+    commands.append([*walk(332, "scorching"), "--shortest=2"])
     for options in commands:
         sheet = [it for group in ElementTree.fromstring(run(*options)) for it in read_group(group)]
         for size in SHARES:
             try:
                 joined = plot(size, *options)
                 check_same_strokes(joined, sheet, size)
-                check_line_is_kept(joined)
+                check_he_adds_up(joined)
             except AssertionError:
                 print(f"in the {size} pieces from", *options)
                 raise
 
     # Pieces of different walks wouldn't add up.
-    check_line_is_kept(plot("a4"))
+    check_he_adds_up(plot("a4"))
 
 
 main()

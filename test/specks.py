@@ -1,19 +1,12 @@
 #!/usr/bin/env python3
 """Crosses the short strokes off a full sheet's text, and compares the rest with --shortest's sheet.
 
-Takes the number of seeds to try, which defaults to a few, and the first of them, which defaults to
-0. Runs the program in $PROGRAM.
+common.py says how to run it.
 """
-import os
 import re
-import subprocess
-import sys
 from decimal import ROUND_HALF_UP, Decimal
 
-
-def run(*options):
-    command = [os.environ["PROGRAM"], *options]
-    return subprocess.run(command, check=True, stdout=subprocess.PIPE, text=True).stdout
+from common import requested_seeds, run, walk
 
 
 def length(path):
@@ -34,12 +27,8 @@ def measured_rows(sheet):
 
 
 def main():
-    count = int(sys.argv[1]) if len(sys.argv) > 1 else 3
-    first = int(sys.argv[2]) if len(sys.argv) > 2 else 0
-    walks = [(9, "brisk"), (332, "scorching")]  # The second has spirals of 1 mm.
-    walks += [(n, ["brisk", "mild", "scorching"][n % 3]) for n in range(first, first + count)]
-    for seed, weather in walks:
-        options = [f"--seed={seed}", f"--weather={weather}"]
+    walks = [walk(9, "brisk"), walk(332, "scorching")]  # The second has spirals of 1 mm.
+    for options in [*walks, *map(walk, requested_seeds(3))]:
         rows = list(measured_rows(run(*options)))
 
         # The commonest length is that of some dashes, which then lie right on the limit.
