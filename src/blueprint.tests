@@ -1,12 +1,15 @@
 // These tests read finished sheets, and check what's lettered against what's drawn.
-import ./geometry { Rect, length, xy }
+import ./geometry { Rect, length }
 import ./measures { border, expect_line_is_kept, ink_by_stop, is_body_or_trail, trail_so_far }
-import ./props { Prop }
 import ./sheets { Sheet }
-import ./signs { expect_unspoiled_signs }
 import ./street
 
 const schedule_right = 310.0
+
+// Lets a test draw a walk that it has altered.
+pub fn sheet_of(take walk: Commute, seed: Int) -> Sheet {
+  Sheet.showing(draw_walk(walk, seed), walk)
+}
 
 // Returns a row of the schedule, having checked that each entry is under its stop's number.
 fn schedule_row(sheet: Sheet, name: Str) -> List<Text> {
@@ -68,7 +71,7 @@ fn expect_his_line_unlettered(sheet: Sheet) {
   }
 }
 
-test "the lettering says what's drawn, keeps off his line and the signs, and is inside the border" (
+test "the lettering says what's drawn, keeps off his line, and is inside the border" (
   seed: Int,
   weather: Weather,
 ) {
@@ -77,7 +80,6 @@ test "the lettering says what's drawn, keeps off his line and the signs, and is 
   expect_schedule_to_match_the_ink(sheet)
   expect_true_title_block(sheet, seed, weather)
   expect_his_line_unlettered(sheet)
-  expect_unspoiled_signs(sheet)
   for layer in sheet.layers {
     expect layer.strokes.all(stroke => stroke.all(point => border.grown(1e-6).has(point)))
   }
@@ -95,42 +97,6 @@ test "seed 7 picks scorching weather, and he arrives under a pigeon" {
 test "a seed that takes another street for the hat's sake may keep the hat" {
   sheet = Sheet(800248, :scorching)
   expect sheet.says("UNDER A HAT") and not sheet.says("HAT TO HEAD")
-}
-
-// As in any real street, no sign is at his feet, or just where a note has to point.
-fn put_up_signs(edit walk: Commute, seed: Int) {
-  needed = walk.visits.map(visit => visit.stop.feet)
-    + [walk.street.parked_van.on_paper(xy(30, 40)), walk.street.leaving_van.on_paper(xy(44, 22))]
-
-  var rng = random.new(seed)
-  for _ in 0..80 {
-    var prop = Prop { foot: xy(20 + 554 * rng.float(), 20 + 315 * rng.float()) }
-    prop.sign("MIND", xy(0, 0), 4)
-    room = Rect.around(prop.sketch.strokes.flat_map(stroke => stroke)).grown(8)
-    if not needed.any(point => room.has(point)) { walk.street.scenery.push(prop) }
-  }
-}
-
-fn expect_room_among_signs(seed: Int, weather: Weather) {
-  var walk = commute.plan(seed, weather)
-  put_up_signs(edit walk, seed)
-  expect_unspoiled_signs(Sheet.showing(draw_walk(walk, seed), walk))
-}
-
-// A real street has so few signs that annotations would nearly always miss them by luck.
-test "no annotation spoils a sign, even in a street that's full of them" (
-  seed: Int,
-  weather: Weather,
-) {
-  set_time_limit(120s)
-  expect_room_among_signs(seed, weather)
-}
-
-// In the first, a sign takes in his head at stop 11, and the only room for a caption is above him.
-// In the second, signs hem in the plainest arrows of a figure that needs a leader.
-test "signs in a leader's way don't stop the drawing" {
-  (seed, weather) = each((171, Weather.scorching), (1412, Weather.mild))
-  expect_room_among_signs(seed, weather)
 }
 
 fn stop_beside(sheet: Sheet, place: Str) -> Int {

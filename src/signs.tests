@@ -1,9 +1,13 @@
 // These tests read the signs off the furniture, and check that no annotation has spoiled one.
+import random
 import ./arrows { expect_annotations, find_arrows }
+import ./blueprint { sheet_of }
+import ./commute { Commute, Weather }
 import ./convex { Convex }
-import ./geometry { Rect, Stroke, distance, line }
+import ./geometry { Rect, Stroke, distance, line, xy }
 import ./measures { ink, strokes_of }
 import ./picture
+import ./props { Prop }
 import ./reader
 import ./sheets { Sheet }
 
@@ -46,7 +50,7 @@ fn find_leaders(sheet: Sheet) -> List<Stroke> {
     .filter(stroke => stroke.size == 4 and leaders.any(leader => leader.tip == stroke[0]))
 }
 
-pub fn expect_unspoiled_signs(sheet: Sheet) {
+fn expect_unspoiled_signs(sheet: Sheet) {
   unannotated = strokes_of(picture.draw(sheet.walk, [], []), "furniture")
   (signs, leaders) = (find_signs(sheet), find_leaders(sheet))
 
@@ -65,6 +69,11 @@ pub fn expect_unspoiled_signs(sheet: Sheet) {
   }
 
   expect (rubbed_out, struck_through) == ([], [])
+}
+
+test "no annotation spoils a sign" (seed: Int, weather: Weather) {
+  set_time_limit(120s)
+  expect_unspoiled_signs(Sheet(seed, weather))
 }
 
 fn expect_sign_kept(sheet: Sheet, text: Str) {
@@ -88,4 +97,40 @@ test "the figures of two dropped things leave THAW LATEST whole" {
 
 test "a long leader misses THAW LATEST, and still reaches him" {
   expect_sign_kept(Sheet(0, :mild), "THAW LATEST")
+}
+
+// As in any real street, no sign is at his feet, or just where a note has to point.
+fn put_up_signs(edit walk: Commute, seed: Int) {
+  needed = walk.visits.map(visit => visit.stop.feet)
+    + [walk.street.parked_van.on_paper(xy(30, 40)), walk.street.leaving_van.on_paper(xy(44, 22))]
+
+  var rng = random.new(seed)
+  for _ in 0..80 {
+    var prop = Prop { foot: xy(20 + 554 * rng.float(), 20 + 315 * rng.float()) }
+    prop.sign("MIND", xy(0, 0), 4)
+    room = Rect.around(prop.sketch.strokes.flat_map(stroke => stroke)).grown(8)
+    if not needed.any(point => room.has(point)) { walk.street.scenery.push(prop) }
+  }
+}
+
+fn expect_room_among_signs(seed: Int, weather: Weather) {
+  var walk = commute.plan(seed, weather)
+  put_up_signs(edit walk, seed)
+  expect_unspoiled_signs(sheet_of(walk, seed))
+}
+
+// A real street has so few signs that annotations would nearly always miss them by luck.
+test "no annotation spoils a sign, even in a street that's full of them" (
+  seed: Int,
+  weather: Weather,
+) {
+  set_time_limit(120s)
+  expect_room_among_signs(seed, weather)
+}
+
+// In the first, a sign takes in his head at stop 11, and the only room for a caption is above him.
+// In the second, signs hem in the plainest arrows of a figure that needs a leader.
+test "signs in a leader's way don't stop the drawing" {
+  (seed, weather) = each((171, Weather.scorching), (1412, Weather.mild))
+  expect_room_among_signs(seed, weather)
 }
