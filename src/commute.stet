@@ -257,6 +257,9 @@ fn attempt(edit rng: Rng, weather: Weather) -> Commute? {
   after_van = covers + street.shade(:gone)
   before_van = after_van + street.sun.shadows(street.parked_van)
   for at in 1..visits.size {
+    // Laying a trail changes no ledger.
+    invariant only_dwindles(visits, weather.least)
+
     obstacles = match street.van_at(at) {
       :parked => before_van[..]
       :gone => after_van[..]
